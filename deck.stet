@@ -1,0 +1,78 @@
+// Positions and volumes, and the limits that the arm has to work within.
+
+// A length to the micrometer. The range is that of a frame's 32-bit field.
+pub type Millimeters = Decimal(3) where -2_147_483.648 <= it <= 2_147_483.647
+
+// A volume to the nanoliter. The upper limit is that of a frame's 32-bit field.
+pub type Microliters = Decimal(3) where 0 <= it <= 2_147_483.647
+
+// Where the pipette's tip is. Z grows upward.
+pub data Position { x: Millimeters, y: Millimeters, z: Millimeters }
+
+pub Position is Shown {
+  fn text(self) -> Text { "({@x}, {@y}, {@z})" }
+}
+
+pub type Axis = x | y | z
+
+pub fn Position.along(self, axis: Axis) -> Millimeters {
+  match axis {
+    :x => @x
+    :y => @y
+    :z => @z
+  }
+}
+
+pub data Deck {
+  min: Position,           // the lowest target on each axis, which is itself allowed
+  max: Position,           // the highest
+  safe_z: Millimeters,     // the height from which the tip clears everything on the deck
+  tolerance: Millimeters,  // how far from its target the arm may stop, on each axis
+}
+  where min.x <= max.x and min.y <= max.y, "min must not be beyond max",
+    tolerance >= 0, "the tolerance must not be negative",
+    min.z <= safe_z, "the safe height must not be below the deck",
+    safe_z + tolerance <= max.z, "the arm must be able to reach safe_z + tolerance"
+
+// Returns the first axis on which the target is outside the limits, or none if it's allowed.
+pub fn Deck.axis_outside(self, target: Position) -> Axis? {
+  claim (result is none) == @allows(target)
+
+  for axis in Axis.all {
+    if not (@min.along(axis) <= target.along(axis) <= @max.along(axis)) { return axis }
+  }
+
+  none
+}
+
+// Returns the first axis on which the arm is too far from its target, or none if it has arrived.
+pub fn Deck.axis_off_target(self, target: Position, actual: Position) -> Axis? {
+  claim (result is none) == @is_on_target(target, actual)
+
+  for axis in Axis.all {
+    if (actual.along(axis) - target.along(axis)).abs() > @tolerance { return axis }
+  }
+
+  none
+}
+
+// Returns the height to retract to before travel, for an arm that's now at `z`. It's a tolerance
+// above the safe height, or else an arm that stopped slightly short could never travel. An arm
+// that's higher stays where it is, unless it's above the deck's limit.
+pub fn Deck.travel_height(self, z: Millimeters) -> Millimeters {
+  claim result - @tolerance >= @safe_z
+  claim @min.z <= result <= @max.z
+  claim if z <= @max.z { result >= z }
+
+  min(max(z, @safe_z + @tolerance), @max.z)
+}
+
+pub spec fn Deck.allows(self, target: Position) -> Bool {
+  @min.x <= target.x <= @max.x and @min.y <= target.y <= @max.y and @min.z <= target.z <= @max.z
+}
+
+pub spec fn Deck.is_on_target(self, target: Position, actual: Position) -> Bool {
+  target.x - @tolerance <= actual.x <= target.x + @tolerance
+    and target.y - @tolerance <= actual.y <= target.y + @tolerance
+    and target.z - @tolerance <= actual.z <= target.z + @tolerance
+}
