@@ -1,0 +1,24 @@
+# The serial protocol
+The line carries eight bits a byte, with no parity and no flow control.
+
+## Frames
+Every message, in either direction, is one frame of 22 bytes. Numbers are big-endian.
+
+| Bytes | Field | Value |
+|-|-|-|
+| 0 | marker | 0xA5 |
+| 1 | kind | an ASCII letter, from the tables below |
+| 2 to 5 | sequence number | unsigned |
+| 6 to 9, 10 to 13, 14 to 17 | a, b, c | signed, and zero where the kind doesn't use them |
+| 18 to 21 | checksum | the CRC-32 of bytes 0 to 17, as in gzip |
+
+Lengths are in micrometers and volumes in nanoliters. Positions are absolute, and Z grows upward.
+
+## Commands
+| Kind | Command | a | b |
+|-|-|-|-|
+| `H` | Start a session. Nothing moves | | |
+| `Z` | Move Z alone | z | |
+| `X` | Move X and Y, leaving Z alone | x | y |
+| `A` | Aspirate | volume, 0 or more | |
+| `D` | Dispense | volume, 0 or more | |

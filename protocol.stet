@@ -1,0 +1,104 @@
+// The handler's serial protocol, as PROTOCOL.md describes it. Scripts don't need this module. It's
+// public for tools that record a line or stand in for a handler.
+
+pub module
+
+must only panic explicitly
+
+import crc
+import ./deck
+
+pub type Millimeters = deck.Millimeters
+pub type Microliters = deck.Microliters
+
+pub type Command =
+  | hello  // starts a session, and asks where the arm is
+  | move_z(Millimeters)
+  | move_xy(Millimeters, Millimeters)
+  | aspirate(Microliters)
+  | dispense(Microliters)
+
+pub Command is Shown {
+  fn text(self) -> Text {
+    match self {
+      :hello => "hello"
+      :move_z(z) => "move Z to {z}"
+      :move_xy(x, y) => "move X and Y to ({x}, {y})"
+      :aspirate(volume) => "aspirate {volume} µL"
+      :dispense(volume) => "dispense {volume} µL"
+    }
+  }
+}
+
+// A command with the number that the handler's replies will quote.
+pub data Request { sequence: u32, command: Command }
+
+pub const frame_size = 22
+const start_marker: u8 = 0xa5
+const checksum_at = 18
+
+pub type Frame = [u8; frame_size]
+
+// What a frame carries. Every kind of message has the same layout, and leaves unused fields zero.
+data Contents { kind: u8, sequence: u32, fields: (i32, i32, i32) }
+
+pub fn Request.encode(self) -> Frame {
+  (kind, fields): (u8, (i32, i32, i32)) = match @command {
+    :hello => ('H', (0, 0, 0))
+    :move_z(z) => ('Z', (i32(z.units), 0, 0))
+    :move_xy(x, y) => ('X', (i32(x.units), i32(y.units), 0))
+    :aspirate(volume) => ('A', (i32(volume.units), 0, 0))
+    :dispense(volume) => ('D', (i32(volume.units), 0, 0))
+  }
+
+  pack(Contents { kind, sequence: @sequence, fields })
+}
+
+// Returns none unless the bytes are exactly one undamaged frame that holds a command.
+pub fn Request.decode(bytes: [u8]) -> Request? {
+  contents = try unpack(bytes)
+  command: Command = match (contents.kind, contents.fields) {
+    ('H', (0, 0, 0)) => :hello
+    ('Z', (z, 0, 0)) => :move_z(Millimeters.units(z))
+    ('X', (x, y, 0)) => :move_xy(Millimeters.units(x), Millimeters.units(y))
+    ('A', (volume, 0, 0)) if volume >= 0 => :aspirate(Microliters.units(volume))
+    ('D', (volume, 0, 0)) if volume >= 0 => :dispense(Microliters.units(volume))
+    else => return none
+  }
+
+  Request { sequence: contents.sequence, command }
+}
+
+// Encoding a command into a frame and decoding the frame gives the same command.
+pub proof fn request_reads_back(request: Request) {
+  claim Request.decode(request.encode()) == request
+}
+
+fn pack(contents: Contents) -> Frame {
+  claim unpack(result) == contents
+
+  (a, b, c) = contents.fields
+  var frame: Frame = [0; frame_size]
+  frame[0] = start_marker
+  frame[1] = contents.kind
+  put_word(edit frame, 2, contents.sequence)
+  put_word(edit frame, 6, u32.wrap(a))
+  put_word(edit frame, 10, u32.wrap(b))
+  put_word(edit frame, 14, u32.wrap(c))
+  put_word(edit frame, checksum_at, crc.crc32(0, frame[..checksum_at]))
+  frame
+}
+
+fn put_word(edit frame: Frame, at: Int, word: u32) {
+  require 0 <= at <= frame_size - 4
+
+  for offset, byte in word.be_bytes() { frame[at + offset] = byte }
+}
+
+fn unpack(bytes: [u8]) -> Contents? {
+  if bytes.size != frame_size or bytes[0] != start_marker { return none }
+  if bytes.be32(checksum_at) != crc.crc32(0, bytes[..checksum_at]) { return none }
+
+  fields = (i32.wrap(try bytes.be32(6)), i32.wrap(try bytes.be32(10)), i32.wrap(try bytes.be32(14)))
+  Contents { kind: bytes[1], sequence: try bytes.be32(2), fields }
+}
