@@ -22,3 +22,17 @@ Lengths are in micrometers and volumes in nanoliters. Positions are absolute, an
 | `X` | Move X and Y, leaving Z alone | x | y |
 | `A` | Aspirate | volume, 0 or more | |
 | `D` | Dispense | volume, 0 or more | |
+
+## Replies
+A reply has the sequence number of the command that it's about. The handler may send any number of position reports for a command, and then sends one acknowledgement or one rejection.
+
+| Kind | Reply | a | b | c |
+|-|-|-|-|-|
+| `p` | Position report: the command is still under way | x | y | z |
+| `k` | Acknowledgement: the command is done, and the arm is at rest | x | y | z |
+| `r` | Rejection | the reason | the maker's code, for reason 4 | |
+
+The reasons are 1 for a command that's out of sequence, 2 if the pipette can't hold the volume, 3 if it doesn't have the volume, and 4 for a hardware fault. After any but the last, nothing has moved.
+
+## Damage
+A receiver that doesn't find a marker and a matching checksum skips one byte and tries again. It ignores a frame that it doesn't understand, and answers neither.

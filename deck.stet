@@ -1,5 +1,9 @@
 // Positions and volumes, and the limits that the arm has to work within.
 
+pub module
+
+must only panic explicitly
+
 // A length to the micrometer. The range is that of a frame's 32-bit field.
 pub type Millimeters = Decimal(3) where -2_147_483.648 <= it <= 2_147_483.647
 

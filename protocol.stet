@@ -6,10 +6,7 @@ pub module
 must only panic explicitly
 
 import crc
-import ./deck
-
-pub type Millimeters = deck.Millimeters
-pub type Microliters = deck.Microliters
+import ./deck { Microliters, Millimeters, Position }
 
 pub type Command =
   | hello  // starts a session, and asks where the arm is
@@ -32,6 +29,31 @@ pub Command is Shown {
 
 // A command with the number that the handler's replies will quote.
 pub data Request { sequence: u32, command: Command }
+
+pub type Message =
+  | acknowledged(Position)  // The command is done, and the arm has come to rest here.
+  | position(Position)      // The command is still under way, and the arm is passing here.
+  | rejected(Rejection)
+
+pub type Rejection =
+  | out_of_sequence  // The handler was restarted, or another session has taken it over.
+  | pipette_full
+  | pipette_empty
+  | hardware_fault(i32)
+
+pub Rejection is Shown {
+  fn text(self) -> Text {
+    match self {
+      :out_of_sequence => "it was restarted, or another run has taken it over"
+      :pipette_full => "the pipette can't hold that much"
+      :pipette_empty => "the pipette doesn't have that much"
+      :hardware_fault(code) => "hardware fault {code}"
+    }
+  }
+}
+
+// What the handler says about the command that has this sequence number.
+pub data Reply { sequence: u32, message: Message }
 
 pub const frame_size = 22
 const start_marker: u8 = 0xa5
@@ -72,6 +94,76 @@ pub fn Request.decode(bytes: [u8]) -> Request? {
 // Encoding a command into a frame and decoding the frame gives the same command.
 pub proof fn request_reads_back(request: Request) {
   claim Request.decode(request.encode()) == request
+}
+
+pub fn Reply.encode(self) -> Frame {
+  (kind, fields): (u8, (i32, i32, i32)) = match @message {
+    :acknowledged(position) => ('k', position_fields(position))
+    :position(position) => ('p', position_fields(position))
+    :rejected(:out_of_sequence) => ('r', (1, 0, 0))
+    :rejected(:pipette_full) => ('r', (2, 0, 0))
+    :rejected(:pipette_empty) => ('r', (3, 0, 0))
+    :rejected(:hardware_fault(code)) => ('r', (4, code, 0))
+  }
+
+  pack(Contents { kind, sequence: @sequence, fields })
+}
+
+// Returns none unless the bytes are exactly one undamaged frame that holds a reply.
+pub fn Reply.decode(bytes: [u8]) -> Reply? {
+  contents = try unpack(bytes)
+  message: Message = match (contents.kind, contents.fields) {
+    ('k', fields) => :acknowledged(position_from(fields))
+    ('p', fields) => :position(position_from(fields))
+    ('r', (1, 0, 0)) => :rejected(:out_of_sequence)
+    ('r', (2, 0, 0)) => :rejected(:pipette_full)
+    ('r', (3, 0, 0)) => :rejected(:pipette_empty)
+    ('r', (4, code, 0)) => :rejected(:hardware_fault(code))
+    else => return none
+  }
+
+  Reply { sequence: contents.sequence, message }
+}
+
+pub proof fn reply_reads_back(reply: Reply) { claim Reply.decode(reply.encode()) == reply }
+
+// On a line that echoes, a command can't pass for its own acknowledgement.
+pub proof fn echo_is_no_reply(request: Request) { claim Reply.decode(request.encode()) is none }
+
+// Finds the frames in a stream of bytes, however it's split up, and skips whatever is between them.
+pub type FrameReader { bytes: List<u8> = [], start: Size = 0 } where start <= bytes.size
+
+pub fn FrameReader.new() -> FrameReader { FrameReader {} }
+
+pub fn FrameReader.push(edit self, chunk: [u8]) {
+  self = FrameReader { bytes: concat([@bytes[@start..], chunk]) }
+}
+
+// Returns the next undamaged frame, or none until more bytes are pushed.
+pub fn FrameReader.next(edit self) -> List<u8>? {
+  while @bytes.size - @start >= frame_size {
+    decreases @bytes.size - @start
+
+    candidate = @bytes[@start..@start + frame_size]
+    if unpack(candidate) is not none {
+      @start += frame_size
+      return copy candidate
+    }
+
+    // Only one byte is skipped, since a whole frame may begin inside one that was cut short.
+    @start += 1
+  }
+
+  none
+}
+
+fn position_fields(position: Position) -> (i32, i32, i32) {
+  (i32(position.x.units), i32(position.y.units), i32(position.z.units))
+}
+
+fn position_from(fields: (i32, i32, i32)) -> Position {
+  (x, y, z) = fields
+  Position { x: Millimeters.units(x), y: Millimeters.units(y), z: Millimeters.units(z) }
 }
 
 fn pack(contents: Contents) -> Frame {

@@ -1,4 +1,5 @@
 import codec
+import ./deck { at }
 
 fn from_hex(text: Str) -> List<u8> { codec.from_hex(text) else panic("the sample is hex") }
 
@@ -46,4 +47,52 @@ test "a sound frame that isn't a command is refused" {
   (kind, fields): (u8, (i32, i32, i32)) =
     each(('?', (0, 0, 0)), ('A', (-1, 0, 0)), ('D', (-1, 0, 0)), ('Z', (5, 5, 0)))
   expect Request.decode(pack(Contents { kind, sequence: 1, fields })) is none
+}
+
+test "each reply has the frame that the protocol describes" {
+  (sequence, message, hex): (u32, Message, Str) = each(
+    (2, :acknowledged(at(14.38, -0.001, 80.1)), "a56b000000020000382cffffffff000138e4e2f96504"),
+    (2, :position(at(1, 2, 3)), "a57000000002000003e8000007d000000bb8ac43be47"),
+    (4, :rejected(:pipette_full), "a572000000040000000200000000000000002e0becbf"),
+    (4, :rejected(:hardware_fault(-17)), "a5720000000400000004ffffffef00000000a72c2221"),
+  )
+  reply = Reply { sequence, message }
+  expect codec.hex(reply.encode()) == hex
+  expect Reply.decode(from_hex(hex)) == reply
+}
+
+// Pushes the stream a chunk at a time, and returns the replies that were found in it.
+fn replies_in(stream: [u8], chunk_size: Int) -> List<Reply> {
+  var reader = FrameReader.new(), replies = List<Reply>()
+  for chunk in stream.chunks(chunk_size) {
+    reader.push(chunk)
+    while reader.next() is some(frame) {
+      replies.push(Reply.decode(frame) else panic("the stream has only replies"))
+    }
+  }
+
+  replies
+}
+
+test "frames are found among noise, however the stream is split" (
+  parts: List<(List<u8>, Reply)>,
+  split: u8,
+) {
+  stream = parts.flat_map(((noise, reply)) => concat([noise, reply.encode()]))
+  expect replies_in(stream, Int(split) + 1) == parts.map(part => part.1)
+}
+
+test "a frame that was cut short doesn't hide the next one" {
+  cut = Reply { sequence: 1, message: :position(at(1, 2, 3)) }
+  whole = Reply { sequence: 1, message: :acknowledged(at(4, 5, 6)) }
+  stream = concat([cut.encode()[..each(0..frame_size)], whole.encode()])
+  expect replies_in(stream, each(1, 100)) == [whole]
+}
+
+test "noise doesn't pile up in a reader" {
+  var reader = FrameReader.new()
+  for _ in 0..100 {
+    reader.push(List.filled(100, start_marker))
+    expect reader.next() is none and reader.bytes.size < 100 + frame_size
+  }
 }
