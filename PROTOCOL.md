@@ -36,3 +36,6 @@ The reasons are 1 for a command that's out of sequence, 2 if the pipette can't h
 
 ## Damage
 A receiver that doesn't find a marker and a matching checksum skips one byte and tries again. It ignores a frame that it doesn't understand, and answers neither.
+
+## Sessions
+`H` may have any sequence number, and the host picks one at random. Each later command has the next number, wrapping to 0 after 2³² − 1, and the handler rejects one that doesn't as out of sequence. So it never carries out a frame twice, or one from a session that a restart or a newer `H` has ended. It carries out commands in the order that they arrive.

@@ -1,0 +1,158 @@
+// A simulated handler for your tests. A test that says `with liquid_handler` gets a new one, and
+// reaches its fields and methods through the port's name, as in `Serial.lag = 2s`.
+
+import sim { Sim }
+import ./protocol { Command, FrameReader, Message, Rejection, Reply, Request }
+
+with Serial = replaceable(SimulatedHandler.new())
+
+pub shared type SimulatedHandler {
+  // How long each command takes. Time is simulated, so a long lag doesn't slow a test down.
+  pub lag: Duration = 0s,
+
+  // How far the arm is from where it was told to be. Set this to knock it out of place.
+  pub offset: Position = origin,
+
+  // What each move adds to `offset`.
+  pub drift: Position = origin,
+
+  pub capacity: Microliters = 1000,
+  pub is_unplugged: Bool = false,
+
+  // Every command that has arrived, including those that were rejected.
+  pub readonly commands: List<Command> = [],
+
+  // Where liquid was really drawn and dispensed, and how much is in the pipette now.
+  pub readonly transfers: List<Transfer> = [],
+  pub readonly held: Microliters = 0,
+
+  // The lowest that the tip has really been while X or Y moved.
+  pub readonly lowest_travel: Millimeters? = none,
+
+  commanded: Position,
+  next_sequence: u32? = none,
+  unacknowledged: Set<Int> = Set(),  // indexes in `commands`
+  inbox: FrameReader = FrameReader.new(),
+  outbox: Deque<Output> = Deque(),
+}
+
+pub type Transfer = aspirated(Microliters, Position) | dispensed(Microliters, Position)
+
+// Bytes that will reach the host at a time on the simulator's clock.
+data Output { due_ms: Int, bytes: List<u8> }
+
+const origin = Position { x: 0, y: 0, z: 0 }
+
+// This is well under `Serial.read`'s time limit, so that a quiet read ends by itself.
+const longest_read_ms = 50
+
+pub fn SimulatedHandler.new(start: Position = origin) -> SimulatedHandler {
+  SimulatedHandler { commanded: start }
+}
+
+// Returns where the arm really is.
+pub fn SimulatedHandler.position(self) -> Position { shifted(@commanded, @offset) }
+
+// Has the handler carry out a command but lose its acknowledgement. That's the next command, or the
+// one that follows `after` more.
+pub fn SimulatedHandler.drop_acknowledgement(edit self, after: Size = 0) {
+  @unacknowledged.add(@commands.size + after)
+}
+
+// Cycles the power. The arm stays where it is, but the handler forgets its session.
+pub fn SimulatedHandler.restart(edit self) {
+  @next_sequence = none
+  @outbox = Deque()
+}
+
+// Puts any bytes on the line to the host, such as noise, after the replies that are already due.
+pub fn SimulatedHandler.inject(edit self, bytes: [u8]) { @queue(bytes, 0s) }
+
+pub SimulatedHandler is Serial {
+  fn open(self, _device: Path) -> Serial.open {
+    if @is_unplugged { :failed("unplugged") } else { :opened }
+  }
+
+  fn write(edit self, bytes: [u8]) -> Serial.write {
+    if @is_unplugged { return :failed("unplugged") }
+
+    @inbox.push(bytes)
+    while @inbox.next() is some(frame) {
+      if Request.decode(frame) is some(request) { @answer(request) }
+    }
+
+    :written
+  }
+
+  fn read(edit self) -> Serial.read {
+    if @is_unplugged { return :failed("unplugged") }
+
+    wait_ms = @outbox.first().map(output => output.due_ms - Sim.now()) else longest_read_ms
+    if wait_ms <= 0 and @outbox.pop_front() is some(output) { return :received(output.bytes) }
+
+    Sim.delay(min(wait_ms, longest_read_ms))
+    :received([])
+  }
+}
+
+// The command takes effect at once. Only its last reply is held back by the lag.
+fn SimulatedHandler.answer(edit self, request: Request) {
+  Request { sequence, command } = request
+  is_dropped = @unacknowledged.has(@commands.size)
+  @commands.push(command)
+  if command != :hello and sequence != @next_sequence {
+    @reply(sequence, :rejected(:out_of_sequence), 0s)
+    return
+  }
+
+  @next_sequence = sequence +% 1
+  @reply(sequence, :position(@position()), 0s)
+  @carry_out(command) catch rejection {
+    @reply(sequence, :rejected(rejection), 0s)
+    return
+  }
+
+  if not is_dropped { @reply(sequence, :acknowledged(@position()), @lag) }
+}
+
+fn SimulatedHandler.carry_out(edit self, command: Command) fails Rejection {
+  match command {
+    :hello => {}
+    :move_z(z) => @move(Position { ..@commanded, z })
+    :move_xy(x, y) => {
+      start_z = @position().z
+      @move(Position { ..@commanded, x, y })
+      lowest = min(start_z, @position().z)
+      @lowest_travel = min(@lowest_travel else lowest, lowest)
+    }
+    :aspirate(volume) => {
+      if @held + volume > @capacity { fail :pipette_full }
+      @held += volume
+      @transfers.push(:aspirated(volume, @position()))
+    }
+    :dispense(volume) => {
+      if volume > @held { fail :pipette_empty }
+      @held -= volume
+      @transfers.push(:dispensed(volume, @position()))
+    }
+  }
+}
+
+fn SimulatedHandler.move(edit self, to: Position) {
+  @commanded = to
+  @offset = shifted(@offset, @drift)
+}
+
+fn SimulatedHandler.reply(edit self, sequence: u32, message: Message, delay: Duration) {
+  @queue(Reply { sequence, message }.encode(), delay)
+}
+
+// A serial line keeps its bytes in order, so the delay begins once the earlier ones are out.
+fn SimulatedHandler.queue(edit self, bytes: [u8], delay: Duration) {
+  free_ms = max(Sim.now(), @outbox.last()?.due_ms else 0)
+  @outbox.push_back(Output { due_ms: free_ms + delay.ms(), bytes: copy bytes })
+}
+
+fn shifted(position: Position, by: Position) -> Position {
+  Position { x: position.x + by.x, y: position.y + by.y, z: position.z + by.z }
+}

@@ -1,0 +1,71 @@
+// Tests the simulated handler by itself, with frames that are written by hand.
+
+import ../deck { at }
+import ../liquid_handler { Serial }
+import ../protocol { Command, Message, Reply, Request }
+
+with liquid_handler
+
+// Sends a command, and returns what the handler says about it in the next second.
+fn ask(sequence: u32, command: Command) -> List<Message> {
+  expect Serial.write(Request { sequence, command }.encode()) is :written
+
+  var messages = List<Message>()
+  deadline = Clock.monotonic() + 1s
+  while Clock.monotonic() < deadline {
+    :received(bytes) = Serial.read() else panic("the line is up")
+    if Reply.decode(bytes) is some(reply) and reply.sequence == sequence {
+      messages.push(reply.message)
+    }
+  }
+
+  messages
+}
+
+test "a move gets a position report and then an acknowledgement" {
+  _ = ask(7, :hello)
+  expect ask(8, :move_z(50)) == [:position(at(0, 0, 0)), :acknowledged(at(0, 0, 50))]
+  expect ask(9, :move_xy(1, 2)) == [:position(at(0, 0, 50)), :acknowledged(at(1, 2, 50))]
+  expect Serial.lowest_travel == 50
+}
+
+test "lag holds back the acknowledgement" {
+  Serial.lag = 900ms
+  expect ask(1, :hello).last() == :acknowledged(at(0, 0, 0))
+  Serial.lag = 1100ms
+  expect ask(2, :move_z(5)) == [:position(at(0, 0, 0))]
+}
+
+test "drift builds up with each move" {
+  Serial.drift = at(0.01, 0, -0.02)
+  _ = ask(1, :hello)
+  _ = ask(2, :move_z(50))
+  expect ask(3, :move_xy(1, 2)).last() == :acknowledged(at(1.02, 2, 49.96))
+  expect Serial.lowest_travel == 49.96
+}
+
+test "a command whose acknowledgement is dropped is still carried out" {
+  Serial.drop_acknowledgement(after: 1)
+  expect ask(1, :hello).last() is some(:acknowledged(_))
+  expect ask(2, :aspirate(5)) == [:position(at(0, 0, 0))]
+  expect ask(3, :dispense(5)).last() is some(:acknowledged(_))
+}
+
+test "the pipette can be filled and emptied, but no further" {
+  _ = ask(1, :hello)
+  expect ask(2, :aspirate(1000)).last() is some(:acknowledged(_))
+  expect ask(3, :aspirate(0.001)).last() == :rejected(:pipette_full)
+  expect ask(4, :dispense(1000)).last() is some(:acknowledged(_))
+  expect ask(5, :dispense(0.001)).last() == :rejected(:pipette_empty)
+  expect Serial.transfers == [:aspirated(1000, at(0, 0, 0)), :dispensed(1000, at(0, 0, 0))]
+}
+
+test "a command is rejected if it's repeated, skips a number or has no session" {
+  expect ask(0, :aspirate(5)) == [:rejected(:out_of_sequence)]
+  _ = ask(0xffff_ffff, :hello)
+  expect ask(0, :aspirate(5)).last() is some(:acknowledged(_))
+  expect ask(each(0, 2), :aspirate(5)) == [:rejected(:out_of_sequence)]
+  Serial.restart()
+  expect ask(1, :aspirate(5)) == [:rejected(:out_of_sequence)]
+  expect Serial.held == 5
+}
