@@ -1,0 +1,79 @@
+// Numbers the commands that go out on the serial line, and matches the replies to them.
+
+import ./deck { Position }
+import ./liquid_handler { Serial }
+import ./protocol { Command, FrameReader, Reply, Request }
+import ./report { Cause }
+
+pub type Link {
+  timeout: Duration,
+  pub readonly sequence: u32,  // the number of the latest command
+  pub readonly last_seen: Position? = none,
+  reader: FrameReader = FrameReader.new(),
+}
+
+// The numbers start at random, so that the replies that an earlier run left on the line can't pass
+// for this one's.
+pub fn Link.new(timeout: Duration) -> Link {
+  Link { timeout, sequence: u32.wrap(Random.below(1 << 32)) }
+}
+
+pub fn Link.transmit(edit self, command: Command) fails Cause {
+  // The command is written once, as a frame that holds it and a new number.
+  claim Serial.write.calls.size == 1
+  claim @sequence == old @sequence +% 1
+  claim before Serial.write(frame) {
+    Request.decode(frame) == Request { sequence: old @sequence +% 1, command }
+  }
+
+  @sequence = @sequence +% 1
+  match Serial.write(Request { sequence: @sequence, command }.encode()) {
+    :written => {}
+    :failed(reason) => fail :line_failed(reason)
+    :canceled => fail :canceled
+    :timed_out | :cut_short(_) => fail :line_failed("a write didn't finish in time")
+    :malformed => fail :line_failed("a write gave no valid result")
+  }
+}
+
+// Waits until the handler acknowledges the latest command, and returns where it says the arm is.
+// Position reports don't extend the time limit, so a handler that never arrives can't hang a run.
+pub fn Link.await_acknowledgement(edit self) -> Position fails Cause {
+  claim if succeeds {
+    last FrameReader.next returned some(frame)
+      and Reply.decode(frame) == Reply { sequence: old @sequence, message: :acknowledged(result) }
+  }
+
+  deadline = Clock.monotonic() + @timeout
+  loop {
+    frame = @reader.next() else {
+      if Clock.monotonic() >= deadline { fail :no_acknowledgement(@timeout) }
+      @reader.push(read_chunk())
+      continue
+    }
+
+    reply = Reply.decode(frame) else continue
+    if reply.sequence != @sequence { continue }
+    match reply.message {
+      :position(position) => @last_seen = position
+      :rejected(rejection) => fail :rejected(rejection)
+      :acknowledged(position) => {
+        @last_seen = position
+        return position
+      }
+    }
+  }
+}
+
+// Returns no bytes if the line was quiet.
+fn read_chunk() -> List<u8> fails Cause {
+  match Serial.read() {
+    :received(bytes) | :cut_short(:received(bytes)) => bytes
+
+    // A provider may report the time limit as its own failure. A real one shows at the next read.
+    :timed_out | :cut_short(:failed(_)) => []
+    :failed(reason) => fail :line_failed(reason)
+    :canceled => fail :canceled
+    :malformed => fail :line_failed("a read gave no valid result")
+  }
+}

@@ -1,0 +1,113 @@
+import tasks
+import ./deck { at }
+import ./liquid_handler
+import ./protocol { Message }
+
+with liquid_handler
+
+fn Link.ask(edit self, command: Command) -> Position {
+  @transmit(command)
+  @await_acknowledgement()
+}
+
+fn greeted_link() -> Link {
+  var link = Link.new(2s)
+  _ = link.ask(:hello)
+  link
+}
+
+fn reply_frame(sequence: u32, message: Message) -> List<u8> {
+  copy Reply { sequence, message }.encode()[..]
+}
+
+test "a slow acknowledgement is waited for" {
+  var link = greeted_link()
+  Serial.lag = 1900ms
+  expect link.ask(:move_z(50)) == at(0, 0, 50)
+}
+
+test "sequence numbers wrap around" {
+  var link = Link { timeout: 2s, sequence: 0xffff_fffe }
+  _ = link.ask(:hello)
+  expect link.ask(:move_z(50)) == at(0, 0, 50) and link.sequence == 0
+}
+
+test "position reports are no acknowledgement, and don't put off the deadline" {
+  var link = greeted_link()
+  Serial.drop_acknowledgement()
+  link.transmit(:move_z(50))
+  Serial.inject(reply_frame(link.sequence, :position(at(0, 0, 50))))
+
+  start = Clock.monotonic()
+  expect link.await_acknowledgement() fails :no_acknowledgement(2s)
+  expect 2s <= Clock.monotonic() - start <= 2100ms
+  expect link.last_seen == at(0, 0, 50)
+}
+
+test "a damaged, stale or echoed frame is no acknowledgement" {
+  var link = greeted_link()
+  Serial.drop_acknowledgement()
+  link.transmit(:move_z(50))
+
+  var damaged = reply_frame(link.sequence, :acknowledged(at(0, 0, 50)))
+  damaged[each(0..protocol.frame_size)] ^= 1
+  Serial.inject(damaged)
+  Serial.inject(reply_frame(link.sequence -% 1, :acknowledged(at(0, 0, 50))))
+  Serial.inject(reply_frame(link.sequence -% 1, :rejected(:pipette_full)))
+  Serial.inject(Request { sequence: link.sequence, command: :move_z(50) }.encode())
+  expect link.await_acknowledgement() fails :no_acknowledgement(_)
+}
+
+test "noise before an acknowledgement is skipped" (noise: List<u8>) {
+  var link = greeted_link()
+  Serial.inject(noise)
+  expect link.ask(:move_z(50)) == at(0, 0, 50)
+}
+
+test "a new session isn't fooled by the late reply to an earlier one" {
+  Serial.lag = 3s
+  var first = Link.new(2s), second = Link.new(10s)
+  expect first.ask(:hello) fails :no_acknowledgement(_)
+  Serial.offset = at(1, 2, 3)
+  expect second.ask(:hello) == at(1, 2, 3)
+}
+
+test "a rejection is passed on" {
+  var link = greeted_link()
+  expect link.ask(:dispense(1)) fails :rejected(:pipette_empty)
+}
+
+test "a read that runs out of time is tried again" {
+  var link = greeted_link()
+  Serial.read.answer_next(each(:timed_out, :cut_short(:failed("interrupted"))))
+  expect link.ask(:move_z(50)) == at(0, 0, 50)
+}
+
+test "the bytes of a read that ran out of time aren't lost" {
+  var link = greeted_link()
+  Serial.drop_acknowledgement()
+  link.transmit(:move_z(50))
+  frame = reply_frame(link.sequence, :acknowledged(at(0, 0, 50)))
+  Serial.read.answer_next(:cut_short(:received(frame[..9])))
+  Serial.read.answer_next(:received(frame[9..]))
+  expect link.await_acknowledgement() == at(0, 0, 50)
+}
+
+test "a write that isn't known to be whole fails the line" {
+  var link = greeted_link()
+  Serial.write.answer_next(each(:failed("gone"), :timed_out, :cut_short(:written), :malformed))
+  expect link.transmit(:move_z(50)) fails :line_failed(_)
+}
+
+test "a broken read fails the line" {
+  var link = greeted_link()
+  Serial.read.answer_next(each(:failed("gone"), :malformed))
+  expect link.ask(:move_z(50)) fails :line_failed(_)
+}
+
+test "the caller's own deadline ends the wait" {
+  var link = greeted_link()
+  Serial.lag = 1s
+  expect tasks.limit_waits(300ms, () => link.ask(:move_z(50))) fails :canceled
+  expect tasks.limit_waits(0s, () => link.transmit(:move_z(50))) fails :canceled
+}

@@ -1,0 +1,35 @@
+// Why a run stopped, in words for the person at the bench.
+
+pub module
+
+must only panic explicitly
+
+import ./deck { Position }
+import ./protocol { Command, Rejection }
+
+pub data Stopped {
+  command: Command,  // the last one that the package tried to send
+  cause: Cause,
+  last_seen: Position?,  // from the handler's latest acknowledgement or position report
+}
+
+pub type Cause = no_acknowledgement(Duration) | rejected(Rejection) | line_failed(Text) | canceled
+
+pub Stopped is Shown {
+  fn text(self) -> Text {
+    unknown = "The command may have been carried out."
+    why = match @cause {
+      :no_acknowledgement(timeout) => "no acknowledgement came within {timeout}. {unknown}"
+      :rejected(rejection) => "the handler rejected it: {rejection}."
+      :line_failed(reason) => "the serial line failed: {reason}. {unknown}"
+      :canceled => "the task was canceled. {unknown}"
+    }
+
+    whereabouts = match @last_seen {
+      some(position) => "The arm was last seen at {position}."
+      none => "The arm's position is unknown."
+    }
+
+    "The run stopped at \"{@command}\", because {why} {whereabouts}"
+  }
+}
