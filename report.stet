@@ -4,7 +4,7 @@ pub module
 
 must only panic explicitly
 
-import ./deck { Position }
+import ./deck { Axis, Position }
 import ./protocol { Command, Rejection }
 
 pub data Stopped {
@@ -13,12 +13,24 @@ pub data Stopped {
   last_seen: Position?,  // from the handler's latest acknowledgement or position report
 }
 
-pub type Cause = no_acknowledgement(Duration) | rejected(Rejection) | line_failed(Text) | canceled
+pub type Cause =
+  | off_target(OffTarget)
+  | no_acknowledgement(Duration)
+  | rejected(Rejection)
+  | line_failed(Text)
+  | canceled
+
+// The arm was acknowledged at `actual`. `axis` is the first on which that's out of tolerance.
+pub data OffTarget { axis: Axis, target: Position, actual: Position }
 
 pub Stopped is Shown {
   fn text(self) -> Text {
     unknown = "The command may have been carried out."
     why = match @cause {
+      :off_target(miss) => {
+        distance = (miss.actual.along(miss.axis) - miss.target.along(miss.axis)).abs()
+        "the arm is {distance} mm from its target {miss.target} on {miss.axis.name.upper_ascii()}."
+      }
       :no_acknowledgement(timeout) => "no acknowledgement came within {timeout}. {unknown}"
       :rejected(rejection) => "the handler rejected it: {rejection}."
       :line_failed(reason) => "the serial line failed: {reason}. {unknown}"

@@ -20,3 +20,11 @@ test "a report doesn't make up a position" {
     == `The run stopped at "hello", because no acknowledgement came within 30s. The command may `
       + "have been carried out. The arm's position is unknown."
 }
+
+test "a report says how far off the arm is" {
+  expect stopped_by(:off_target(OffTarget {
+    axis: :y,
+    target: at(1, 2.25, 3),
+    actual: at(1, 2, 3),
+  })).contains("the arm is 0.250 mm from its target (1.000, 2.250, 3.000) on Y.")
+}

@@ -1,0 +1,101 @@
+// Guards every command that goes to the handler.
+//
+// An Arm stands for a handler that's at rest where it should be. Sending a command uses the Arm up,
+// and only an acknowledgement within tolerance gives it back. So there's nothing to send the next
+// command with while one is under way, or after one has gone wrong.
+
+import ./deck { Deck, Position }
+import ./link { Link }
+import ./protocol { Command }
+import ./report { Cause, OffTarget, Stopped }
+
+pub unique type Arm {
+  pub readonly deck: Deck,
+
+  // Where the commands so far have told the arm to be. It's never taken from an acknowledgement of
+  // a move, or small errors could add up unnoticed.
+  pub readonly target: Position,
+  pub readonly acknowledged: Position,
+  link: Link,
+}
+  claim @deck.is_on_target(@target, @acknowledged)
+
+// A command that's under way, which has to be confirmed or aborted.
+pub unique type Sent {
+  pub readonly deck: Deck,
+  pub readonly target: Position,
+  command: Command,
+  link: Link,
+} must finish
+
+// Starts a session. Wherever the arm is found counts as its first target.
+pub fn Arm.connect(deck: Deck, timeout: Duration) -> Arm fails Stopped {
+  var link = Link.new(timeout)
+  position = {
+    link.transmit(:hello)
+    link.await_acknowledgement()
+  } catch cause {
+    fail Stopped { command: :hello, cause, last_seen: link.last_seen }
+  }
+
+  Arm { deck, target: position, acknowledged: position, link }
+}
+
+pub fn Arm.send(take self, command: Command) -> Sent fails Stopped {
+  proved require if command is :move_xy(_, _) { @acknowledged.z >= @deck.safe_z }
+  proved require is_within_limits(@deck, command)
+
+  // A move changes the target on its own axes, and the others have to stay where they were.
+  claim if succeeds {
+    result.target.x == (if command is :move_xy(x, _) { x } else { old @target.x })
+      and result.target.y == (if command is :move_xy(_, y) { y } else { old @target.y })
+      and result.target.z == (if command is :move_z(z) { z } else { old @target.z })
+  }
+
+  Arm { deck, target, link, .. } = take self
+  var sent = Sent { deck, target: target_after(target, command), command, link }
+  sent.link.transmit(command) catch cause { fail sent.abort(cause) }
+  sent
+}
+
+// Waits for the acknowledgement, and aborts unless the arm has arrived.
+pub fn Sent.confirm(take self) -> Arm fails Stopped {
+  claim if succeeds { result.deck == old @deck and result.target == old @target }
+  claim if succeeds { last Link.await_acknowledgement returned result.acknowledged }
+  claim succeeds
+    == any Link.await_acknowledgement(_) returned actual {
+      (old @deck).is_on_target(old @target, actual)
+    }
+
+  var sent = self
+  actual = sent.link.await_acknowledgement() catch cause { fail sent.abort(cause) }
+  if sent.deck.axis_off_target(sent.target, actual) is some(axis) {
+    miss = OffTarget { axis, target: sent.target, actual }
+    fail sent.abort(:off_target(miss))
+  }
+
+  Sent { deck, target, link, .. } = take sent
+  Arm { deck, target, acknowledged: actual, link }
+}
+
+// Gives up on the command, and on the session with it.
+fn Sent.abort(take self, take cause: Cause) -> Stopped {
+  Sent { command, link, .. } = take self
+  Stopped { command, cause, last_seen: link.last_seen }
+}
+
+fn target_after(target: Position, command: Command) -> Position {
+  match command {
+    :move_z(z) => Position { ..target, z }
+    :move_xy(x, y) => Position { ..target, x, y }
+    :hello | :aspirate(_) | :dispense(_) => target
+  }
+}
+
+pub spec fn is_within_limits(deck: Deck, command: Command) -> Bool {
+  match command {
+    :move_z(z) => deck.min.z <= z <= deck.max.z
+    :move_xy(x, y) => deck.min.x <= x <= deck.max.x and deck.min.y <= y <= deck.max.y
+    :hello | :aspirate(_) | :dispense(_) => true
+  }
+}
