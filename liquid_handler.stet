@@ -1,16 +1,23 @@
-// Drives a liquid handler over a serial line.
+// Drives a liquid handler over a serial line, one confirmed command at a time.
+//
+//     var handler = liquid_handler.connect(deck)
+//     handler.move_to(Position { x: 20, y: 40, z: 10 })
+//     handler.aspirate(50)
 
 pub module
 
 must only panic explicitly
 
+import ./arm { Arm }
 import ./deck
+import ./report
 
 pub type Millimeters = deck.Millimeters
 pub type Microliters = deck.Microliters
 pub type Position = deck.Position
 pub type Axis = deck.Axis
 pub type Deck = deck.Deck
+pub type Stopped = report.Stopped
 
 // The serial line to one handler. Your program provides it, as the demo does for a real device.
 pub port Serial {
@@ -23,4 +30,58 @@ pub port Serial {
   // Returns the bytes that have arrived, and waits if there are none. Running out of time is
   // normal here, and mustn't lose any bytes: the package looks at its own deadline and asks again.
   read() within 100ms -> received(List<u8>) | failed(Text)
+}
+
+// A target was refused, and nothing was sent. The handler can still be used.
+pub data OutsideDeck { target: Position, axis: Axis, min: Millimeters, max: Millimeters }
+
+pub OutsideDeck is Shown {
+  fn text(self) -> Text {
+    "The target {@target} is outside the deck: {@axis.name.upper_ascii()} has to be from {@min} to {@max}."
+  }
+}
+
+// One run on a handler. Once it has stopped, every call fails with the same report and sends
+// nothing. To go on, see to the handler and connect again.
+pub unique type Handler { pub readonly deck: Deck, pub readonly stop: Stopped? = none, arm: Arm? }
+  claim (@arm is none) == (@stop is not none)
+  claim if @arm is some(arm) { arm.deck == @deck }
+
+// Starts a run, and moves nothing. `timeout` is how long each command may take.
+pub fn connect(deck: Deck, timeout: Duration = 30s) -> Handler fails Stopped
+    uses Serial, Clock, Random {
+  Handler { deck, arm: Arm.connect(deck, timeout) }
+}
+
+// Returns the last acknowledged position, or none once the run has stopped.
+pub fn Handler.position(self) -> Position? { @arm?.acknowledged }
+
+// Moves the tip to the target. If X or Y has to change, it goes up, across and then down.
+pub fn Handler.move_to(edit self, target: Position) fails OutsideDeck | Stopped uses Serial, Clock {
+  check_target(@deck, target)
+  arm = @arm.take() else fail (@stop else panic("a run without an arm has stopped"))
+  @arm = travel(arm, target) catch stopped {
+    @stop = stopped
+    fail stopped
+  }
+}
+
+fn check_target(deck: Deck, target: Position) fails OutsideDeck {
+  if deck.axis_outside(target) is some(axis) {
+    fail OutsideDeck { target, axis, min: deck.min.along(axis), max: deck.max.along(axis) }
+  }
+}
+
+fn travel(take start: Arm, target: Position) -> Arm fails Stopped {
+  proved require start.deck.allows(target)
+
+  var arm = start
+  if target.x != arm.target.x or target.y != arm.target.y {
+    // Z is sent even if the arm was last seen high enough, since it may have sunk while idle.
+    height = arm.deck.travel_height(arm.target.z)
+    arm = arm.send(:move_z(height)).confirm()
+    arm = arm.send(:move_xy(target.x, target.y)).confirm()
+  }
+
+  arm.send(:move_z(target.z)).confirm()
 }
