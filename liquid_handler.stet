@@ -37,13 +37,21 @@ pub data OutsideDeck { target: Position, axis: Axis, min: Millimeters, max: Mill
 
 pub OutsideDeck is Shown {
   fn text(self) -> Text {
-    "The target {@target} is outside the deck: {@axis.name.upper_ascii()} has to be from {@min} to {@max}."
+    axis = @axis.name.upper_ascii()
+    "The target {@target} is outside the deck: {axis} has to be from {@min} to {@max}."
   }
 }
 
+pub type Step = move_to(Position) | aspirate(Microliters) | dispense(Microliters)
+
 // One run on a handler. Once it has stopped, every call fails with the same report and sends
 // nothing. To go on, see to the handler and connect again.
-pub unique type Handler { pub readonly deck: Deck, pub readonly stop: Stopped? = none, arm: Arm? }
+pub unique type Handler {
+  pub readonly deck: Deck,
+  pub readonly steps_done: Int = 0,  // the moves, aspirations and dispenses that were confirmed
+  pub readonly stop: Stopped? = none,
+  arm: Arm?,
+}
   claim (@arm is none) == (@stop is not none)
   claim if @arm is some(arm) { arm.deck == @deck }
 
@@ -58,11 +66,49 @@ pub fn Handler.position(self) -> Position? { @arm?.acknowledged }
 
 // Moves the tip to the target. If X or Y has to change, it goes up, across and then down.
 pub fn Handler.move_to(edit self, target: Position) fails OutsideDeck | Stopped uses Serial, Clock {
-  check_target(@deck, target)
+  @run([:move_to(target)])
+}
+
+// Draws liquid where the tip is.
+pub fn Handler.aspirate(edit self, volume: Microliters) fails Stopped uses Serial, Clock {
+  @perform(:aspirate(volume))
+}
+
+// Releases liquid where the tip is.
+pub fn Handler.dispense(edit self, volume: Microliters) fails Stopped uses Serial, Clock {
+  @perform(:dispense(volume))
+}
+
+// Takes the steps in order. Every target is checked before the first step, so that a mistake near
+// the end doesn't leave a plate half done.
+pub fn Handler.run(edit self, steps: [Step]) fails OutsideDeck | Stopped uses Serial, Clock {
+  if @stop is some(stopped) { fail stopped }
+  for step in steps {
+    if step is :move_to(target) { check_target(@deck, target) }
+  }
+
+  for step in steps { @perform(step) }
+}
+
+fn Handler.perform(edit self, step: Step) fails Stopped {
+  proved require is_allowed(@deck, step)
+
   arm = @arm.take() else fail (@stop else panic("a run without an arm has stopped"))
-  @arm = travel(arm, target) catch stopped {
+  @arm = carry_out(arm, step) catch stopped {
     @stop = stopped
     fail stopped
+  }
+
+  @steps_done += 1
+}
+
+fn carry_out(take arm: Arm, step: Step) -> Arm fails Stopped {
+  proved require is_allowed(arm.deck, step)
+
+  match step {
+    :move_to(target) => travel(arm, target)
+    :aspirate(volume) => arm.send(:aspirate(volume)).confirm()
+    :dispense(volume) => arm.send(:dispense(volume)).confirm()
   }
 }
 
@@ -84,4 +130,8 @@ fn travel(take start: Arm, target: Position) -> Arm fails Stopped {
   }
 
   arm.send(:move_z(target.z)).confirm()
+}
+
+spec fn is_allowed(deck: Deck, step: Step) -> Bool {
+  if step is :move_to(target) { deck.allows(target) } else { true }
 }

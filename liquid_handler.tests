@@ -82,3 +82,71 @@ test "a new run can start after one has stopped" {
   second.move_to(at(20, 40, 10))
   expect Serial.position() == at(20, 40, 10)
 }
+
+const source = at(20, 40, 10)
+const well = at(200, 60, 12.5)
+const transfer: List<Step> = [:move_to(source), :aspirate(50), :move_to(well), :dispense(50)]
+
+test "liquid is carried from one place to another, by calls or by a list of steps" {
+  var handler = connect(bench)
+  if each(true, false) {
+    handler.run(transfer)
+  } else {
+    handler.move_to(source)
+    handler.aspirate(50)
+    handler.move_to(well)
+    handler.dispense(50)
+  }
+
+  expect Serial.transfers == [:aspirated(50, source), :dispensed(50, well)]
+  expect handler.steps_done == 4
+}
+
+test "a bad target at the end of a list is refused before the first step" {
+  var handler = connect(bench)
+  expect handler.run(transfer + [:move_to(at(20, 300.001, 10))]) fails OutsideDeck { axis: :y, .. }
+  expect Serial.commands == [:hello]
+}
+
+test "an empty list sends nothing" {
+  var handler = connect(bench)
+  handler.run([])
+  expect Serial.commands == [:hello]
+}
+
+test "a dispense whose acknowledgement is lost isn't repeated" {
+  var handler = connect(bench)
+  handler.aspirate(100)
+  Serial.drop_acknowledgement()
+  expect handler.dispense(30) fails Stopped { command: :dispense(30), .. }
+  expect handler.dispense(30) fails Stopped { command: :dispense(30), .. }
+  expect Serial.held == 70 and handler.steps_done == 1
+}
+
+test "an arm that's knocked aside while it aspirates stops the run" {
+  var handler = connect(bench)
+  Serial.offset = at(0, 2, 0)
+  expect handler.run([:aspirate(50), :dispense(50)]) fails Stopped { cause: :off_target(_), .. }
+  expect Serial.commands == [:hello, :aspirate(50)]
+}
+
+test "a rejection stops the run" {
+  var handler = connect(bench)
+  Serial.capacity = 20
+  expect handler.run(transfer) fails Stopped { cause: :rejected(:pipette_full), .. }
+  expect handler.steps_done == 1 and Serial.commands.last() == :aspirate(50)
+}
+
+test "a handler that restarts stops the run" {
+  var handler = connect(bench)
+  Serial.restart()
+  expect handler.run(transfer) fails Stopped { cause: :rejected(:out_of_sequence), .. }
+  expect Serial.position() == at(0, 0, 0)
+}
+
+test "a stopped run keeps giving its report, whatever it's asked" {
+  var handler = connect(bench)
+  expect handler.dispense(1) fails Stopped { .. }
+  expect handler.run([]) fails Stopped { command: :dispense(1), .. }
+  expect handler.move_to(at(-1, 0, 0)) fails Stopped { command: :dispense(1), .. }
+}
