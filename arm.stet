@@ -45,6 +45,8 @@ pub fn Arm.send(take self, command: Command) -> Sent fails Stopped {
   proved require if command is :move_xy(_, _) { @acknowledged.z >= @deck.safe_z }
   proved require is_within_limits(@deck, command)
 
+  claim before Link.transmit(_, transmitted) { transmitted == command }
+
   // A move changes the target on its own axes, and the others have to stay where they were.
   claim if succeeds {
     result.target.x == (if command is :move_xy(x, _) { x } else { old @target.x })

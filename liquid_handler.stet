@@ -10,6 +10,7 @@ must only panic explicitly
 
 import ./arm { Arm }
 import ./deck
+import ./link
 import ./report
 
 pub type Millimeters = deck.Millimeters
@@ -42,6 +43,10 @@ pub OutsideDeck is Shown {
   }
 }
 
+// Whatever is added later, it can reach the line only by way of an Arm's checks.
+claim never uses Serial.write except [link.Link.transmit]
+claim never uses link.Link.transmit except [Arm.connect, Arm.send]
+
 pub type Step = move_to(Position) | aspirate(Microliters) | dispense(Microliters)
 
 // One run on a handler. Once it has stopped, every call fails with the same report and sends
@@ -66,6 +71,11 @@ pub fn Handler.position(self) -> Position? { @arm?.acknowledged }
 
 // Moves the tip to the target. If X or Y has to change, it goes up, across and then down.
 pub fn Handler.move_to(edit self, target: Position) fails OutsideDeck | Stopped uses Serial, Clock {
+  claim if not (old @deck).allows(target) { fails and Serial.write never called }
+  claim if succeeds {
+    @position() is some(actual) and @deck.is_on_target(target, actual)
+  }
+
   @run([:move_to(target)])
 }
 
@@ -82,6 +92,11 @@ pub fn Handler.dispense(edit self, volume: Microliters) fails Stopped uses Seria
 // Takes the steps in order. Every target is checked before the first step, so that a mistake near
 // the end doesn't leave a plate half done.
 pub fn Handler.run(edit self, steps: [Step]) fails OutsideDeck | Stopped uses Serial, Clock {
+  spec is_safe = every step in steps { is_allowed(old @deck, step) }
+  claim if not is_safe { fails and Serial.write never called }
+  claim (fails OutsideDeck) == (old @stop is none and not is_safe)
+  claim if fails OutsideDeck { @stop is none }
+
   if @stop is some(stopped) { fail stopped }
   for step in steps {
     if step is :move_to(target) { check_target(@deck, target) }
@@ -92,6 +107,22 @@ pub fn Handler.run(edit self, steps: [Step]) fails OutsideDeck | Stopped uses Se
 
 fn Handler.perform(edit self, step: Step) fails Stopped {
   proved require is_allowed(@deck, step)
+
+  // A run that has stopped stays stopped, keeps its report and sends nothing.
+  claim fails == (@stop is not none)
+  claim if old @stop is not none { @stop == old @stop and Serial.write never called }
+
+  // What's sent is what was asked for, and liquid is never moved twice.
+  claim before link.Link.transmit(_, command) {
+    match step {
+      :move_to(target) => command is :move_z(_) or command == :move_xy(target.x, target.y)
+      :aspirate(volume) => command == :aspirate(volume)
+      :dispense(volume) => command == :dispense(volume)
+    }
+  }
+
+  claim if step is not :move_to(_) { Serial.write.calls.size <= 1 }
+  claim if succeeds { Serial.write called }
 
   arm = @arm.take() else fail (@stop else panic("a run without an arm has stopped"))
   @arm = carry_out(arm, step) catch stopped {

@@ -1,0 +1,64 @@
+// States the safety rules for a whole run, in terms of what's sent and what's acknowledged. This
+// file is only here for its proofs, and importers can't see it.
+
+import ./arm { Arm, is_within_limits }
+import ./deck { Deck }
+import ./link { Link }
+import ./liquid_handler { Step }
+
+// Stands for any script, even one that ignores its failures and carries on. The line may answer
+// anything at all.
+pub fn any_script(deck: Deck, timeout: Duration, steps: [Step]) {
+  // X and Y move only if the last acknowledged Z is at or above the safe height.
+  claim before Link.transmit(_, command) {
+    if command is :move_xy(_, _) {
+      last Link.await_acknowledgement returned actual and actual.z >= deck.safe_z
+    }
+  }
+
+  // One command is under way at a time, and nothing follows one that wasn't acknowledged.
+  claim before Link.transmit(_, _) { is_idle() }
+
+  // A command is sent only if the last acknowledged position is within tolerance of the target.
+  claim before Arm.send(arm, _) {
+    last Link.await_acknowledgement returned actual and deck.is_on_target(arm.target, actual)
+  }
+
+  // After travel, the run goes on only if the arm is over the right spot and hasn't sunk on the
+  // way.
+  claim before Link.transmit(_, _) {
+    if last Link.transmit(_, previous) returned _ and previous is :move_xy(x, y) {
+      last Link.await_acknowledgement returned actual
+        and x - deck.tolerance <= actual.x <= x + deck.tolerance
+        and y - deck.tolerance <= actual.y <= y + deck.tolerance
+        and actual.z >= deck.safe_z
+    }
+  }
+
+  // The arm is never told to go outside the deck.
+  claim before Link.transmit(_, command) { is_within_limits(deck, command) }
+
+  var handler = liquid_handler.connect(deck, timeout)
+  for step in steps {
+    invariant handler.deck == deck
+    invariant if handler.stop is none {
+      not (last Link.transmit(_, previous) returned _ and previous is :move_xy(_, _))
+    }
+
+    invariant if handler.position() is some(position) {
+      last Link.await_acknowledgement returned actual and actual == position and is_idle()
+    }
+
+    match step {
+      :move_to(target) => handler.move_to(target) catch _ {}
+      :aspirate(volume) => handler.aspirate(volume) catch _ {}
+      :dispense(volume) => handler.dispense(volume) catch _ {}
+    }
+  }
+}
+
+// Every command so far has been acknowledged.
+spec fn is_idle() -> Bool {
+  Link.transmit.calls.size == Link.await_acknowledgement.calls.size
+    and Link.await_acknowledgement never failed
+}
