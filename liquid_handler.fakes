@@ -1,5 +1,6 @@
 // A simulated handler for your tests. A test that says `with liquid_handler` gets a new one, and
-// reaches its fields and methods through the port's name, as in `Serial.lag = 2s`.
+// reaches its fields and methods through the port's name, as in `Serial.lag = 2s`. Inside
+// `simulate`, each read and write may also be lost, held up or failed.
 
 import sim { Sim }
 import ./protocol { Command, FrameReader, Message, Rejection, Reply, Request }
@@ -74,7 +75,7 @@ pub SimulatedHandler is Serial {
   }
 
   fn write(edit self, bytes: [u8]) -> Serial.write {
-    if @is_unplugged { return :failed("unplugged") }
+    if @is_unplugged or sim.should_fail("write") { return :failed("unplugged") }
 
     @inbox.push(bytes)
     while @inbox.next() is some(frame) {
@@ -85,7 +86,7 @@ pub SimulatedHandler is Serial {
   }
 
   fn read(edit self) -> Serial.read {
-    if @is_unplugged { return :failed("unplugged") }
+    if @is_unplugged or sim.should_fail("read") { return :failed("unplugged") }
 
     wait_ms = @outbox.first().map(output => output.due_ms - Sim.now()) else longest_read_ms
     if wait_ms <= 0 and @outbox.pop_front() is some(output) { return :received(output.bytes) }
