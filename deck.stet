@@ -14,10 +14,20 @@ pub type Microliters = Decimal(3) where 0 <= it <= 2_147_483.647
 pub data Position { x: Millimeters, y: Millimeters, z: Millimeters }
 
 pub Position is Shown {
-  fn text(self) -> Text { "({@x}, {@y}, {@z})" }
+  fn text(self) -> LogLine { "({@x}, {@y}, {@z})" }
 }
 
 pub type Axis = x | y | z
+
+pub Axis is Shown {
+  fn text(self) -> LogLine {
+    match self {
+      :x => "X"
+      :y => "Y"
+      :z => "Z"
+    }
+  }
+}
 
 pub fn Position.along(self, axis: Axis) -> Millimeters {
   match axis {

@@ -37,9 +37,8 @@ pub port Serial {
 pub data OutsideDeck { target: Position, axis: Axis, min: Millimeters, max: Millimeters }
 
 pub OutsideDeck is Shown {
-  fn text(self) -> Text {
-    axis = @axis.name.upper_ascii()
-    "The target {@target} is outside the deck: {axis} has to be from {@min} to {@max}."
+  fn text(self) -> LogLine {
+    "The target {@target} is outside the deck: {@axis} has to be from {@min} to {@max}."
   }
 }
 

@@ -16,9 +16,9 @@ pub type Command =
   | dispense(Microliters)
 
 pub Command is Shown {
-  fn text(self) -> Text {
+  fn text(self) -> LogLine {
     match self {
-      :hello => "hello"
+      :hello => "connect"
       :move_z(z) => "move Z to {z}"
       :move_xy(x, y) => "move X and Y to ({x}, {y})"
       :aspirate(volume) => "aspirate {volume} µL"
@@ -42,7 +42,7 @@ pub type Rejection =
   | hardware_fault(i32)
 
 pub Rejection is Shown {
-  fn text(self) -> Text {
+  fn text(self) -> LogLine {
     match self {
       :out_of_sequence => "it was restarted, or another run has taken it over"
       :pipette_full => "the pipette can't hold that much"

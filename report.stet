@@ -24,12 +24,12 @@ pub type Cause =
 pub data OffTarget { axis: Axis, target: Position, actual: Position }
 
 pub Stopped is Shown {
-  fn text(self) -> Text {
-    unknown = "The command may have been carried out."
-    why = match @cause {
+  fn text(self) -> LogLine {
+    unknown: LogLine = "The command may have been carried out."
+    why: LogLine = match @cause {
       :off_target(miss) => {
         distance = (miss.actual.along(miss.axis) - miss.target.along(miss.axis)).abs()
-        "the arm is {distance} mm from its target {miss.target} on {miss.axis.name.upper_ascii()}."
+        "the arm is {distance} mm from its target {miss.target} on {miss.axis}."
       }
       :no_acknowledgement(timeout) => "no acknowledgement came within {timeout}. {unknown}"
       :rejected(rejection) => "the handler rejected it: {rejection}."
@@ -37,11 +37,11 @@ pub Stopped is Shown {
       :canceled => "the task was canceled. {unknown}"
     }
 
-    whereabouts = match @last_seen {
+    whereabouts: LogLine = match @last_seen {
       some(position) => "The arm was last seen at {position}."
       none => "The arm's position is unknown."
     }
 
-    "The run stopped at \"{@command}\", because {why} {whereabouts}"
+    "The run stopped while trying to {@command}, because {why} {whereabouts}"
   }
 }

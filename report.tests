@@ -6,8 +6,8 @@ fn stopped_by(take cause: Cause) -> Text {
 
 test "a report says which command failed, why, and where the arm was" {
   expect stopped_by(:rejected(:pipette_empty))
-    == `The run stopped at "dispense 20.000 µL", because the handler rejected it: the pipette `
-      + "doesn't have that much. The arm was last seen at (1.000, 2.000, 3.000)."
+    == "The run stopped while trying to dispense 20.000 µL, because the handler rejected it: the "
+      + "pipette doesn't have that much. The arm was last seen at (1.000, 2.000, 3.000)."
 }
 
 test "a report warns when the command's fate is unknown" {
@@ -17,8 +17,8 @@ test "a report warns when the command's fate is unknown" {
 
 test "a report doesn't make up a position" {
   expect "{Stopped { command: :hello, cause: :no_acknowledgement(30s), last_seen: none }}"
-    == `The run stopped at "hello", because no acknowledgement came within 30s. The command may `
-      + "have been carried out. The arm's position is unknown."
+    == "The run stopped while trying to connect, because no acknowledgement came within 30s. The "
+      + "command may have been carried out. The arm's position is unknown."
 }
 
 test "a report says how far off the arm is" {
