@@ -1,0 +1,36 @@
+#!/bin/sh
+# Runs the built demo over a pseudo-terminal, against the stand-in handler.
+set -e
+
+stand_in="$(dirname "$0")/../src/demo/stand_in.py"
+work=$(mktemp -d)
+trap 'rm -r "$work"' EXIT
+
+# Takes the exit code to expect, and then the stand-in's options.
+run_demo() {
+  expected=$1
+  shift
+  code=0
+  python3 "$stand_in" "$@" "$PROGRAM" > "$work/output" 2> "$work/report" || code=$?
+  cat "$work/report"
+  test "$code" = "$expected"
+}
+
+last_action() { grep '^handler:' "$work/output" | tail -n 1; }
+
+# The lag is longer than one read waits, and each well is still filled.
+run_demo 0 --lag 0.12
+test "$(grep -c '^handler: dispense 50 at' "$work/output")" = 12
+test "$(grep -c '^handler: travel to .* 80.1$' "$work/output")" = 13
+test "$(last_action)" = 'handler: dispense 50 at 213.38 61.24 8'
+
+run_demo 1 --drift 40
+grep -qF 'the arm is 0.120 mm from its target (123.380, 61.240, 80.100) on X.' "$work/report"
+test "$(last_action)" = 'handler: travel to 123.5 61.24 80.1'
+
+run_demo 1 --drop 5
+grep -qF 'aspirate 600.000 µL, because no acknowledgement came within 5s.' "$work/report"
+test "$(last_action)" = 'handler: aspirate 600 at 20 40 10'
+
+run_demo 1 --unplug 3
+grep -qF 'move X and Y to (20.000, 40.000), because the serial line failed' "$work/report"
