@@ -58,6 +58,9 @@ pub unique type Handler {
 }
   claim (@arm is none) == (@stop is not none)
   claim if @arm is some(arm) { arm.deck == @deck }
+  claim every pub method {
+    if old @stop is not none { @stop == old @stop and Serial.write never called }
+  }
 
 // Starts a run, and moves nothing. `timeout` is how long each command may take.
 pub fn connect(deck: Deck, timeout: Duration = 30s) -> Handler fails Stopped
@@ -80,11 +83,17 @@ pub fn Handler.move_to(edit self, target: Position) fails OutsideDeck | Stopped 
 
 // Draws liquid where the tip is.
 pub fn Handler.aspirate(edit self, volume: Microliters) fails Stopped uses Serial, Clock {
+  claim before link.Link.transmit(_, command) { command == :aspirate(volume) }
+  claim Serial.write.calls.size <= 1
+
   @perform(:aspirate(volume))
 }
 
 // Releases liquid where the tip is.
 pub fn Handler.dispense(edit self, volume: Microliters) fails Stopped uses Serial, Clock {
+  claim before link.Link.transmit(_, command) { command == :dispense(volume) }
+  claim Serial.write.calls.size <= 1
+
   @perform(:dispense(volume))
 }
 
@@ -107,9 +116,8 @@ pub fn Handler.run(edit self, steps: [Step]) fails OutsideDeck | Stopped uses Se
 fn Handler.perform(edit self, step: Step) fails Stopped {
   proved require is_allowed(@deck, step)
 
-  // A run that has stopped stays stopped, keeps its report and sends nothing.
+  // Any failure ends the run.
   claim fails == (@stop is not none)
-  claim if old @stop is not none { @stop == old @stop and Serial.write never called }
 
   // What's sent is what was asked for, and liquid is never moved twice.
   claim before link.Link.transmit(_, command) {
