@@ -11,3 +11,14 @@
 4. The handler is told what the script meant. Encoding a command into a frame and decoding the frame gives the same command.
 5. Once something goes wrong, the run stops with a report and sends nothing more, so no liquid is drawn or dispensed twice.
 6. A damaged, stale or missing reply is never taken for an acknowledgement.
+
+## Other rules
+- The deck limits and the tolerance include their ends. One tolerance applies to each axis separately.
+- A deck needs `min.z <= safe_z` and `safe_z + tolerance <= max.z`.
+- The arm retracts to the safe height plus the tolerance, so that stopping slightly short still leaves it safe. If it's already higher it keeps its height, up to the deck's limit.
+- A Z command precedes every travel, even if the arm was last seen high enough.
+- The position found on connecting counts as the first target, even if it's outside the deck. The first move to another X or Y lifts the arm where it stands and brings it in.
+- An axis that a command doesn't move is compared with where it was last told to be, so drift is caught once it adds up. Aspirations and dispenses are checked in the same way. An arm that's knocked while idle is only noticed at its next acknowledgement.
+- Connecting is allowed after a run has stopped. It sends only a hello, which moves nothing, and it ends any earlier run on that handler.
+- A position report never counts as an acknowledgement, or extends a timeout. A timeout may be noticed up to 100 ms late.
+- The package doesn't track how much the pipette holds. The handler rejects too large a volume, and that stops the run.
