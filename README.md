@@ -48,7 +48,7 @@ A call fails in one of two ways, and both print as a sentence.
 - `OutsideDeck`: nothing was sent, and the run can go on.
 - `Stopped`: the arm was off target, no acknowledgement came, the handler rejected the command, the line failed or the task was canceled. Every later call fails with the same report. Nothing is retried, and there's no emergency stop. See to the handler, and then `connect` again.
 
-The package reaches the device through its `Serial` port, which your program provides and opens. Copy [src/demo/device.stet](src/demo/device.stet), and call your script as [src/demo/main.stet](src/demo/main.stet) does.
+The package reaches the device through its `Serial` port, which your program provides and opens. Copy [src/demo/device.stet](src/demo/device.stet), change its import to `lab/liquid_handler`, and call your script as [src/demo/main.stet](src/demo/main.stet) does.
 
 ## Test a script
 A test that says `with liquid_handler` gets a simulated handler, and reaches it as `Serial`. Time is simulated, so lag and timeouts cost nothing.
