@@ -39,13 +39,16 @@ test "small errors are caught once they add up" {
   expect arm.send(:move_z(60)).confirm() fails Stopped { cause: :off_target(_), .. }
 }
 
-fn lift(take arm: Arm) -> Arm { arm.send(:move_z(50)).confirm() }
+fn lift(take arm: Arm) -> Arm {
+  height = arm.deck.safe_z
+  arm.send(:move_z(height)).confirm()
+}
 
 test "a command that can't be written is aborted" {
   arm = Arm.connect(bench, 2s)
   Serial.is_unplugged = true
   expect lift(arm) fails Stopped {
-    command: :move_z(50),
+    command: :move_z(80),
     cause: :line_failed("unplugged"),
     last_seen: at(0, 0, 0),
   }
