@@ -77,3 +77,9 @@ fn read_chunk() -> List<u8> fails Cause {
     :malformed => fail :line_failed("a read gave no valid result")
   }
 }
+
+// Every command so far has been acknowledged.
+pub spec fn is_idle() -> Bool {
+  Link.transmit.calls.size == Link.await_acknowledgement.calls.size
+    and Link.await_acknowledgement never failed
+}

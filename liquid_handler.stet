@@ -10,7 +10,7 @@ must only panic explicitly
 
 import ./arm { Arm }
 import ./deck
-import ./link
+import ./link { Link, is_idle }
 import ./report
 
 pub type Millimeters = deck.Millimeters
@@ -43,8 +43,8 @@ pub OutsideDeck is Shown {
 }
 
 // Whatever is added later, it can reach the line only by way of an Arm's checks.
-claim never uses Serial.write except [link.Link.transmit]
-claim never uses link.Link.transmit except [Arm.connect, Arm.send]
+claim never uses Serial.write except [Link.transmit]
+claim never uses Link.transmit except [Arm.connect, Arm.send]
 
 pub type Step = move_to(Position) | aspirate(Microliters) | dispense(Microliters)
 
@@ -83,16 +83,18 @@ pub fn Handler.move_to(edit self, target: Position) fails OutsideDeck | Stopped 
 
 // Draws liquid where the tip is.
 pub fn Handler.aspirate(edit self, volume: Microliters) fails Stopped uses Serial, Clock {
-  claim before link.Link.transmit(_, command) { command == :aspirate(volume) }
+  claim before Link.transmit(_, command) { command == :aspirate(volume) }
   claim Serial.write.calls.size <= 1
+  claim if succeeds { Serial.write called }
 
   @perform(:aspirate(volume))
 }
 
 // Releases liquid where the tip is.
 pub fn Handler.dispense(edit self, volume: Microliters) fails Stopped uses Serial, Clock {
-  claim before link.Link.transmit(_, command) { command == :dispense(volume) }
+  claim before Link.transmit(_, command) { command == :dispense(volume) }
   claim Serial.write.calls.size <= 1
+  claim if succeeds { Serial.write called }
 
   @perform(:dispense(volume))
 }
@@ -104,13 +106,21 @@ pub fn Handler.run(edit self, steps: [Step]) fails OutsideDeck | Stopped uses Se
   claim if not is_safe { fails and Serial.write never called }
   claim (fails OutsideDeck) == (old @stop is none and not is_safe)
   claim if fails OutsideDeck { @stop is none }
+  claim if @position() is some(position) {
+    is_idle() and is_latest_acknowledged(position, old @position())
+  }
 
   if @stop is some(stopped) { fail stopped }
   for step in steps {
     if step is :move_to(target) { check_target(@deck, target) }
   }
 
-  for step in steps { @perform(step) }
+  for step in steps {
+    invariant is_idle()
+    invariant @position() is some(position) and is_latest_acknowledged(position, old @position())
+
+    @perform(step)
+  }
 }
 
 fn Handler.perform(edit self, step: Step) fails Stopped {
@@ -120,7 +130,7 @@ fn Handler.perform(edit self, step: Step) fails Stopped {
   claim fails == (@stop is not none)
 
   // What's sent is what was asked for, and liquid is never moved twice.
-  claim before link.Link.transmit(_, command) {
+  claim before Link.transmit(_, command) {
     match step {
       :move_to(target) => command is :move_z(_) or command == :move_xy(target.x, target.y)
       :aspirate(volume) => command == :aspirate(volume)
@@ -172,4 +182,13 @@ fn travel(take start: Arm, target: Position) -> Arm fails Stopped {
 
 spec fn is_allowed(deck: Deck, step: Step) -> Bool {
   if step is :move_to(target) { deck.allows(target) } else { true }
+}
+
+// `earlier` is the position that was last acknowledged before this call.
+spec fn is_latest_acknowledged(position: Position, earlier: Position?) -> Bool {
+  if Link.await_acknowledgement called {
+    last Link.await_acknowledgement returned actual and actual == position
+  } else {
+    position == earlier
+  }
 }

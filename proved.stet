@@ -2,13 +2,15 @@
 // file is only here for its proofs, and importers can't see it.
 
 import ./arm { Arm, is_within_limits }
-import ./deck { Deck }
-import ./link { Link }
+import ./deck { Deck, Microliters, Position }
+import ./link { Link, is_idle }
 import ./liquid_handler { Step }
+
+pub type Call = move_to(Position) | aspirate(Microliters) | dispense(Microliters) | run(List<Step>)
 
 // Stands for any script, even one that ignores its failures and carries on. The line may answer
 // anything at all.
-pub fn any_script(deck: Deck, timeout: Duration, steps: [Step]) {
+pub fn any_script(deck: Deck, timeout: Duration, calls: [Call]) {
   // X and Y move only if the last acknowledged Z is at or above the safe height.
   claim before Link.transmit(_, command) {
     if command is :move_xy(_, _) {
@@ -39,7 +41,7 @@ pub fn any_script(deck: Deck, timeout: Duration, steps: [Step]) {
   claim before Link.transmit(_, command) { is_within_limits(deck, command) }
 
   var handler = liquid_handler.connect(deck, timeout)
-  for step in steps {
+  for call in calls {
     invariant handler.deck == deck
     invariant if handler.stop is none {
       not (last Link.transmit(_, previous) returned _ and previous is :move_xy(_, _))
@@ -49,16 +51,11 @@ pub fn any_script(deck: Deck, timeout: Duration, steps: [Step]) {
       last Link.await_acknowledgement returned actual and actual == position and is_idle()
     }
 
-    match step {
+    match call {
       :move_to(target) => handler.move_to(target) catch _ {}
       :aspirate(volume) => handler.aspirate(volume) catch _ {}
       :dispense(volume) => handler.dispense(volume) catch _ {}
+      :run(steps) => handler.run(steps) catch _ {}
     }
   }
-}
-
-// Every command so far has been acknowledged.
-spec fn is_idle() -> Bool {
-  Link.transmit.calls.size == Link.await_acknowledgement.calls.size
-    and Link.await_acknowledgement never failed
 }
