@@ -2,7 +2,7 @@
 
 import ./deck { Position }
 import ./liquid_handler { Serial }
-import ./protocol { Command, FrameReader, Reply, Request }
+import ./protocol { Command, FrameReader, Message, Reply, Request }
 import ./report { Cause }
 
 pub type Link {
@@ -44,6 +44,27 @@ pub fn Link.await_acknowledgement(edit self) -> Position fails Cause {
       and Reply.decode(frame) == Reply { sequence: old @sequence, message: :acknowledged(result) }
   }
 
+  // The first acknowledgement or rejection of this command ends the wait, whatever follows it.
+  claim before FrameReader.next(_) {
+    every FrameReader.next(_) returned frame {
+      message_in(frame, old @sequence) is none | some(:position(_))
+    }
+  }
+
+  claim every FrameReader.next(_) returned frame {
+    match message_in(frame, old @sequence) {
+      some(:acknowledged(position)) => succeeds and result == position
+      some(:rejected(rejection)) => fails :rejected(rejection)
+      some(:position(_)) | none => true
+    }
+  }
+
+  // No other rejection stops the run.
+  claim if fails :rejected(rejection) {
+    last FrameReader.next returned frame
+      and message_in(frame, old @sequence) == :rejected(rejection)
+  }
+
   deadline = Clock.monotonic() + @timeout
   loop {
     frame = @reader.next() else {
@@ -76,6 +97,12 @@ fn read_chunk() -> List<u8> fails Cause {
     :canceled => fail :canceled
     :malformed => fail :line_failed("a read gave no valid result")
   }
+}
+
+// What a frame says about the command that has this number, if anything.
+spec fn message_in(frame: List<u8>?, sequence: u32) -> Message? {
+  reply = try Reply.decode(try frame)
+  if reply.sequence == sequence { reply.message } else { none }
 }
 
 // Every command so far has been acknowledged.

@@ -1,7 +1,7 @@
 import tasks
 import ./deck { at }
 import ./liquid_handler
-import ./protocol { Message }
+import ./protocol { Rejection }
 
 with liquid_handler
 
@@ -75,6 +75,17 @@ test "a new session isn't fooled by the late reply to an earlier one" {
 test "a rejection is passed on" {
   var link = greeted_link()
   expect link.ask(:dispense(1)) fails :rejected(:pipette_empty)
+}
+
+test "every kind of rejection is final, even if an acknowledgement follows it" {
+  rejection: Rejection =
+    each(:out_of_sequence, :pipette_full, :pipette_empty, :hardware_fault(0), :hardware_fault(-17))
+  var link = greeted_link()
+  Serial.drop_acknowledgement()
+  link.transmit(:move_z(50))
+  Serial.inject(reply_frame(link.sequence, :rejected(rejection)))
+  Serial.inject(reply_frame(link.sequence, :acknowledged(at(0, 0, 50))))
+  expect link.await_acknowledgement() fails :rejected(rejection)
 }
 
 test "a read that runs out of time is tried again" {
