@@ -65,6 +65,20 @@ pub fn Link.await_acknowledgement(edit self) -> Position fails Cause {
       and message_in(frame, old @sequence) == :rejected(rejection)
   }
 
+  // The line is only read while there's time left, by a fresh look at the clock, and the wait
+  // doesn't give up sooner.
+  claim before Serial.read() {
+    last Clock.monotonic returned now and not is_overdue(now, old @timeout)
+  }
+
+  claim before Serial.read() {
+    after Serial.read() returned _ { Clock.monotonic called }
+  }
+
+  claim if fails :no_acknowledgement(limit) {
+    limit == old @timeout and last Clock.monotonic returned now and is_overdue(now, limit)
+  }
+
   deadline = Clock.monotonic() + @timeout
   loop {
     frame = @reader.next() else {
@@ -103,6 +117,11 @@ fn read_chunk() -> List<u8> fails Cause {
 spec fn message_in(frame: List<u8>?, sequence: u32) -> Message? {
   reply = try Reply.decode(try frame)
   if reply.sequence == sequence { reply.message } else { none }
+}
+
+// The time is counted from the wait's first look at the clock.
+spec fn is_overdue(now: MonotonicTime, timeout: Duration) -> Bool {
+  Clock.monotonic.calls.first()?.result is some(start) and now >= start + timeout
 }
 
 // Every command so far has been acknowledged.

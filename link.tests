@@ -1,3 +1,4 @@
+import sim { Sim }
 import tasks
 import ./deck { at }
 import ./liquid_handler
@@ -20,10 +21,28 @@ fn reply_frame(sequence: u32, message: Message) -> List<u8> {
   copy Reply { sequence, message }.encode()[..]
 }
 
+// Never goes quiet: every read takes 10 ms and returns `chatter`, until the line fails.
+type ChatteringLine { chatter: List<u8>, until: MonotonicTime }
+
+ChatteringLine is Serial {
+  forward open, write
+
+  fn read(self) -> Serial.read {
+    Sim.delay(10)
+    if Clock.monotonic() < @until { :received(@chatter) } else { :failed("it went on too long") }
+  }
+}
+
 test "a slow acknowledgement is waited for" {
   var link = greeted_link()
   Serial.lag = 1900ms
   expect link.ask(:move_z(50)) == at(0, 0, 50)
+}
+
+test "a timeout as long as can be doesn't wrap around" {
+  var link = Link.new(Duration.from_ms(Int.max_value()))
+  Serial.lag = 5s
+  expect link.ask(:hello) == at(0, 0, 0)
 }
 
 test "sequence numbers wrap around" {
@@ -42,6 +61,24 @@ test "position reports are no acknowledgement, and don't put off the deadline" {
   expect link.await_acknowledgement() fails :no_acknowledgement(2s)
   expect 2s <= Clock.monotonic() - start <= 2100ms
   expect link.last_seen == at(0, 0, 50)
+}
+
+test "a handler that keeps talking and never arrives runs out of time" {
+  var link = greeted_link()
+  Serial.drop_acknowledgement()
+  link.transmit(:move_z(50))
+  chatter: List<u8> = each(
+    reply_frame(link.sequence, :position(at(0, 0, 25))),
+    reply_frame(link.sequence -% 1, :acknowledged(at(0, 0, 50))),
+    Request { sequence: link.sequence, command: :move_z(50) }.encode()[..],
+    "noise".bytes,
+  )
+  start = Clock.monotonic()
+  with Serial = ChatteringLine { chatter, until: start + 10s } {
+    expect link.await_acknowledgement() fails :no_acknowledgement(2s)
+  }
+
+  expect 2s <= Clock.monotonic() - start <= 2100ms
 }
 
 test "a damaged, stale or echoed frame is no acknowledgement" {
