@@ -7,6 +7,7 @@ must only panic explicitly
 
 import crc
 import ./deck { Microliters, Millimeters, Position }
+import ./wire_format { has_fields, is_frame, is_reply_frame, is_request_frame }
 
 pub type Command =
   | hello  // starts a session, and asks where the arm is
@@ -65,6 +66,8 @@ pub type Frame = [u8; frame_size]
 data Contents { kind: u8, sequence: u32, fields: (i32, i32, i32) }
 
 pub fn Request.encode(self) -> Frame {
+  claim is_request_frame(result, self)
+
   (kind, fields): (u8, (i32, i32, i32)) = match @command {
     :hello => ('H', (0, 0, 0))
     :move_z(z) => ('Z', (i32(z.units), 0, 0))
@@ -78,6 +81,8 @@ pub fn Request.encode(self) -> Frame {
 
 // Returns none unless the bytes are exactly one undamaged frame that holds a command.
 pub fn Request.decode(bytes: [u8]) -> Request? {
+  claim every request: Request { (result == request) == is_request_frame(bytes, request) }
+
   contents = try unpack(bytes)
   command: Command = match (contents.kind, contents.fields) {
     ('H', (0, 0, 0)) => :hello
@@ -97,6 +102,8 @@ pub proof fn request_reads_back(request: Request) {
 }
 
 pub fn Reply.encode(self) -> Frame {
+  claim is_reply_frame(result, self)
+
   (kind, fields): (u8, (i32, i32, i32)) = match @message {
     :acknowledged(position) => ('k', position_fields(position))
     :position(position) => ('p', position_fields(position))
@@ -111,6 +118,8 @@ pub fn Reply.encode(self) -> Frame {
 
 // Returns none unless the bytes are exactly one undamaged frame that holds a reply.
 pub fn Reply.decode(bytes: [u8]) -> Reply? {
+  claim every reply: Reply { (result == reply) == is_reply_frame(bytes, reply) }
+
   contents = try unpack(bytes)
   message: Message = match (contents.kind, contents.fields) {
     ('k', fields) => :acknowledged(position_from(fields))
@@ -188,6 +197,12 @@ fn put_word(edit frame: Frame, at: Int, word: u32) {
 }
 
 fn unpack(bytes: [u8]) -> Contents? {
+  claim (result is not none) == is_frame(bytes)
+  claim if result is some(contents) {
+    (a, b, c) = contents.fields
+    has_fields(bytes, contents.kind, contents.sequence, a, b, c)
+  }
+
   if bytes.size != frame_size or bytes[0] != start_marker { return none }
   if bytes.be32(checksum_at) != crc.crc32(0, bytes[..checksum_at]) { return none }
 

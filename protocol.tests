@@ -53,12 +53,33 @@ test "each reply has the frame that the protocol describes" {
   (sequence, message, hex): (u32, Message, Str) = each(
     (2, :acknowledged(at(14.38, -0.001, 80.1)), "a56b000000020000382cffffffff000138e4e2f96504"),
     (2, :position(at(1, 2, 3)), "a57000000002000003e8000007d000000bb8ac43be47"),
+    (4, :rejected(:out_of_sequence), "a572000000040000000100000000000000001786d07a"),
     (4, :rejected(:pipette_full), "a572000000040000000200000000000000002e0becbf"),
+    (4, :rejected(:pipette_empty), "a572000000040000000300000000000000003970f8fc"),
     (4, :rejected(:hardware_fault(-17)), "a5720000000400000004ffffffef00000000a72c2221"),
   )
   reply = Reply { sequence, message }
   expect codec.hex(reply.encode()) == hex
   expect Reply.decode(from_hex(hex)) == reply
+}
+
+test "a sound frame that isn't a reply is refused" {
+  (kind, fields): (u8, (i32, i32, i32)) =
+    each(('K', (0, 0, 0)), ('r', (0, 0, 0)), ('r', (5, 0, 0)), ('r', (2, 1, 0)), ('r', (4, 1, 1)))
+  expect Reply.decode(pack(Contents { kind, sequence: 1, fields })) is none
+}
+
+// The checksum is linear, so whether it notices some damage doesn't depend on what the frame holds.
+test "an acknowledgement with any one or two bits flipped is refused" {
+  sound = Reply { sequence: 2, message: :acknowledged(at(14.38, -0.001, 80.1)) }.encode()
+  for first in 0..8 * frame_size {
+    for second in first..8 * frame_size {
+      var frame = copy sound
+      frame[first / 8] ^= 1 << (first % 8)
+      if second != first { frame[second / 8] ^= 1 << (second % 8) }
+      expect Reply.decode(frame) is none
+    }
+  }
 }
 
 // Pushes the stream a chunk at a time, and returns the replies that were found in it.

@@ -1,0 +1,56 @@
+// PROTOCOL.md's tables, written out for protocol.stet's claims. A round trip can't catch a mistake
+// that's made in both directions, so this shares no constant or helper with the code that it
+// judges.
+
+import crc
+import ./protocol { Reply, Request }
+
+pub spec fn is_request_frame(bytes: [u8], request: Request) -> Bool {
+  sequence = request.sequence
+  match request.command {
+    :hello => has_fields(bytes, 'H', sequence, 0, 0, 0)
+    :move_z(z) => has_fields(bytes, 'Z', sequence, z.units, 0, 0)
+    :move_xy(x, y) => has_fields(bytes, 'X', sequence, x.units, y.units, 0)
+    :aspirate(volume) => has_fields(bytes, 'A', sequence, volume.units, 0, 0)
+    :dispense(volume) => has_fields(bytes, 'D', sequence, volume.units, 0, 0)
+  }
+}
+
+pub spec fn is_reply_frame(bytes: [u8], reply: Reply) -> Bool {
+  sequence = reply.sequence
+  match reply.message {
+    :position(at) => has_fields(bytes, 'p', sequence, at.x.units, at.y.units, at.z.units)
+    :acknowledged(at) => has_fields(bytes, 'k', sequence, at.x.units, at.y.units, at.z.units)
+    :rejected(:out_of_sequence) => has_fields(bytes, 'r', sequence, 1, 0, 0)
+    :rejected(:pipette_full) => has_fields(bytes, 'r', sequence, 2, 0, 0)
+    :rejected(:pipette_empty) => has_fields(bytes, 'r', sequence, 3, 0, 0)
+    :rejected(:hardware_fault(code)) => has_fields(bytes, 'r', sequence, 4, code, 0)
+  }
+}
+
+// The bytes have a frame's size and marker, and a checksum that matches.
+pub spec fn is_frame(bytes: [u8]) -> Bool {
+  bytes.size == 22 and bytes[0] == 0xa5 and unsigned_at(bytes, 18) == crc.crc32(0, bytes[..18])
+}
+
+pub spec fn has_fields(bytes: [u8], kind: u8, sequence: Int, a: Int, b: Int, c: Int) -> Bool {
+  is_frame(bytes)
+    and bytes[1] == kind
+    and unsigned_at(bytes, 2) == sequence
+    and signed_at(bytes, 6) == a
+    and signed_at(bytes, 10) == b
+    and signed_at(bytes, 14) == c
+}
+
+spec fn unsigned_at(bytes: [u8], at: Int) -> Int {
+  require 0 <= at <= bytes.size - 4
+
+  0x100_0000 * bytes[at] + 0x1_0000 * bytes[at + 1] + 0x100 * bytes[at + 2] + bytes[at + 3]
+}
+
+spec fn signed_at(bytes: [u8], at: Int) -> Int {
+  require 0 <= at <= bytes.size - 4
+
+  word = unsigned_at(bytes, at)
+  if word < 0x8000_0000 { word } else { word - 0x1_0000_0000 }
+}
