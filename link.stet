@@ -2,8 +2,9 @@
 
 import ./deck { Position }
 import ./liquid_handler { Serial }
-import ./protocol { Command, FrameReader, Message, Reply, Request }
+import ./protocol { Command, FrameReader, Message, Reply, Request, frame_size }
 import ./report { Cause }
+import ./wire_format { is_reply_frame }
 
 pub type Link {
   timeout: Duration,
@@ -44,6 +45,16 @@ pub fn Link.await_acknowledgement(edit self) -> Position fails Cause {
       and Reply.decode(frame) == Reply { sequence: old @sequence, message: :acknowledged(result) }
   }
 
+  // That frame really came over the line, and what came after it is kept for the next wait.
+  claim if succeeds {
+    heard = (old @reader).pending() + bytes_read()
+    end = heard.size - @reader.pending().size
+    acknowledgement = Reply { sequence: old @sequence, message: :acknowledged(result) }
+    frame_size <= end <= heard.size
+      and is_reply_frame(heard[end - frame_size..end], acknowledgement)
+      and @reader.pending() == heard[end..]
+  }
+
   // The first acknowledgement or rejection of this command ends the wait, whatever follows it.
   claim before FrameReader.next(_) {
     every FrameReader.next(_) returned frame {
@@ -81,6 +92,8 @@ pub fn Link.await_acknowledgement(edit self) -> Position fails Cause {
 
   deadline = Clock.monotonic() + @timeout
   loop {
+    invariant is_tail(@reader.pending(), (old @reader).pending() + bytes_read())
+
     frame = @reader.next() else {
       if Clock.monotonic() >= deadline { fail :no_acknowledgement(@timeout) }
       @reader.push(read_chunk())
@@ -111,6 +124,18 @@ fn read_chunk() -> List<u8> fails Cause {
     :canceled => fail :canceled
     :malformed => fail :line_failed("a read gave no valid result")
   }
+}
+
+// All that the line has delivered so far.
+spec fn bytes_read() -> [u8] {
+  Serial.read.calls.flat_map(call => match call.result {
+    some(:received(bytes)) | some(:cut_short(:received(bytes))) => bytes
+    else => []
+  })
+}
+
+spec fn is_tail(tail: [u8], whole: [u8]) -> Bool {
+  tail.size <= whole.size and tail == whole[whole.size - tail.size..]
 }
 
 // What a frame says about the command that has this number, if anything.

@@ -142,14 +142,39 @@ pub proof fn echo_is_no_reply(request: Request) { claim Reply.decode(request.enc
 // Finds the frames in a stream of bytes, however it's split up, and skips whatever is between them.
 pub type FrameReader { bytes: List<u8> = [], start: Size = 0 } where start <= bytes.size
 
-pub fn FrameReader.new() -> FrameReader { FrameReader {} }
+// The bytes that have been pushed, and not yet returned or skipped.
+pub spec fn FrameReader.pending(self) -> [u8] { @bytes[@start..] }
+
+pub fn FrameReader.new() -> FrameReader {
+  claim result.pending().is_empty()
+
+  FrameReader {}
+}
 
 pub fn FrameReader.push(edit self, chunk: [u8]) {
+  claim @pending() == (old self).pending() + chunk
+
   self = FrameReader { bytes: concat([@bytes[@start..], chunk]) }
 }
 
 // Returns the next undamaged frame, or none until more bytes are pushed.
 pub fn FrameReader.next(edit self) -> List<u8>? {
+  spec earlier = (old self).pending()
+
+  // No byte is made up or returned twice.
+  claim @pending().size <= earlier.size and @pending() == earlier[earlier.size - @pending().size..]
+  claim if result is some(frame) {
+    end = earlier.size - @pending().size
+    end >= frame_size and frame == earlier[end - frame_size..end] and is_frame(frame)
+  }
+
+  // No frame is passed over, or left waiting.
+  claim every at in 0..earlier.size - @pending().size - (result?.size else 0) {
+    not is_frame(earlier[at..at + frame_size])
+  }
+
+  claim if result is none { @pending().size < frame_size }
+
   while @bytes.size - @start >= frame_size {
     decreases @bytes.size - @start
 
