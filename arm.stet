@@ -5,7 +5,7 @@
 // command with while one is under way, or after one has gone wrong.
 
 import ./deck { Deck, Position }
-import ./link { Link }
+import ./link { Link, is_idle }
 import ./protocol { Command }
 import ./report { Cause, OffTarget, Stopped }
 
@@ -30,6 +30,15 @@ pub unique type Sent {
 
 // Starts a session. Wherever the arm is found counts as its first target.
 pub fn Arm.connect(deck: Deck, timeout: Duration) -> Arm fails Stopped {
+  claim before Link.transmit(_, command) { command == :hello }
+  claim Link.transmit.calls.size == 1
+  claim if succeeds {
+    is_idle()
+      and last Link.await_acknowledgement returned result.acknowledged
+      and result.target == result.acknowledged
+      and result.deck == deck
+  }
+
   var link = Link.new(timeout)
   position = {
     link.transmit(:hello)
@@ -46,6 +55,8 @@ pub fn Arm.send(take self, command: Command) -> Sent fails Stopped {
   proved require is_within_limits(@deck, command)
 
   claim before Link.transmit(_, transmitted) { transmitted == command }
+  claim Link.transmit.calls.size == 1
+  claim if succeeds { result.deck == old @deck }
 
   // A move changes the target on its own axes, and the others have to stay where they were.
   claim if succeeds {
@@ -64,6 +75,7 @@ pub fn Arm.send(take self, command: Command) -> Sent fails Stopped {
 pub fn Sent.confirm(take self) -> Arm fails Stopped {
   claim if succeeds { result.deck == old @deck and result.target == old @target }
   claim if succeeds { last Link.await_acknowledgement returned result.acknowledged }
+  claim Link.await_acknowledgement.calls.size == 1
   claim succeeds
     == any Link.await_acknowledgement(_) returned actual {
       (old @deck).is_on_target(old @target, actual)

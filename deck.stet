@@ -77,6 +77,8 @@ pub fn Deck.travel_height(self, z: Millimeters) -> Millimeters {
   claim result - @tolerance >= @safe_z
   claim @min.z <= result <= @max.z
   claim if z <= @max.z { result >= z }
+  claim result
+    == if z > @max.z { @max.z } else if z - @tolerance > @safe_z { z } else { @safe_z + @tolerance }
 
   min(max(z, @safe_z + @tolerance), @max.z)
 }

@@ -8,9 +8,10 @@ pub module
 
 must only panic explicitly
 
-import ./arm { Arm }
+import ./arm { Arm, is_within_limits }
 import ./deck
 import ./link { Link, is_idle }
+import ./protocol { Command }
 import ./report
 
 pub type Millimeters = deck.Millimeters
@@ -59,7 +60,22 @@ pub unique type Handler {
   claim (@arm is none) == (@stop is not none)
   claim if @arm is some(arm) { arm.deck == @deck }
   claim every pub method {
-    if old @stop is not none { @stop == old @stop and Serial.write never called }
+    if old @stop is not none {
+      @stop == old @stop and Serial.write never called and Link.transmit never called
+    }
+  }
+
+  // The safety rules hold within each call, including that of a method that's added later.
+  claim every pub method {
+    before Link.transmit(_, command) { may_transmit(old @deck, command) }
+  }
+
+  // Each call leaves the run either stopped, or ready for the next call.
+  claim every pub method {
+    @deck == old @deck
+      and if @position() is some(position) {
+        is_at_rest() and is_latest_acknowledged(position, old @position())
+      }
   }
 
 // Starts a run, and moves nothing. `timeout` is how long each command may take.
@@ -78,6 +94,12 @@ pub fn Handler.move_to(edit self, target: Position) fails OutsideDeck | Stopped 
     @position() is some(actual) and @deck.is_on_target(target, actual)
   }
 
+  claim before Handler.perform(_, step) { step == :move_to(target) }
+  claim Handler.perform.calls.size <= 1
+  claim if succeeds { Handler.perform returned _ }
+  claim never uses Link.transmit except [Handler.perform]
+  claim @steps_done == old @steps_done + if succeeds { 1 } else { 0 }
+
   @run([:move_to(target)])
 }
 
@@ -86,6 +108,7 @@ pub fn Handler.aspirate(edit self, volume: Microliters) fails Stopped uses Seria
   claim before Link.transmit(_, command) { command == :aspirate(volume) }
   claim Serial.write.calls.size <= 1
   claim if succeeds { Serial.write called }
+  claim @steps_done == old @steps_done + if succeeds { 1 } else { 0 }
 
   @perform(:aspirate(volume))
 }
@@ -95,6 +118,7 @@ pub fn Handler.dispense(edit self, volume: Microliters) fails Stopped uses Seria
   claim before Link.transmit(_, command) { command == :dispense(volume) }
   claim Serial.write.calls.size <= 1
   claim if succeeds { Serial.write called }
+  claim @steps_done == old @steps_done + if succeeds { 1 } else { 0 }
 
   @perform(:dispense(volume))
 }
@@ -106,17 +130,29 @@ pub fn Handler.run(edit self, steps: [Step]) fails OutsideDeck | Stopped uses Se
   claim if not is_safe { fails and Serial.write never called }
   claim (fails OutsideDeck) == (old @stop is none and not is_safe)
   claim if fails OutsideDeck { @stop is none }
-  claim if @position() is some(position) {
-    is_idle() and is_latest_acknowledged(position, old @position())
+
+  // The steps are taken once each and in order, and nothing else is sent. Success means that all of
+  // them were confirmed.
+  claim before Handler.perform(_, step) { step == steps.get(Handler.perform.calls.size) }
+  claim before Handler.perform(_, _) { Handler.perform never failed }
+  claim if succeeds {
+    Handler.perform.calls.size == steps.size and Handler.perform never failed
   }
+
+  claim never uses Link.transmit except [Handler.perform]
+
+  // A step that fails isn't counted, so `steps_done` says where the list stopped.
+  claim @steps_done
+    == old @steps_done + Handler.perform.calls.size - if Handler.perform failed { 1 } else { 0 }
 
   if @stop is some(stopped) { fail stopped }
   for step in steps {
     if step is :move_to(target) { check_target(@deck, target) }
   }
 
-  for step in steps {
-    invariant is_idle()
+  for index, step in steps {
+    invariant Handler.perform.calls.size == index and @steps_done == old @steps_done + index
+    invariant is_at_rest() and @deck == old @deck
     invariant @position() is some(position) and is_latest_acknowledged(position, old @position())
 
     @perform(step)
@@ -125,6 +161,10 @@ pub fn Handler.run(edit self, steps: [Step]) fails OutsideDeck | Stopped uses Se
 
 fn Handler.perform(edit self, step: Step) fails Stopped {
   proved require is_allowed(@deck, step)
+
+  claim before Link.transmit(_, command) { may_transmit(old @deck, command) }
+
+  claim @deck == old @deck
 
   // Any failure ends the run.
   claim fails == (@stop is not none)
@@ -140,6 +180,24 @@ fn Handler.perform(edit self, step: Step) fails Stopped {
 
   claim if step is not :move_to(_) { Serial.write.calls.size <= 1 }
   claim if succeeds { Serial.write called }
+
+  // The step's commands go out once each and in order. Success means that all were acknowledged.
+  claim before Link.transmit(_, command) {
+    command == (old self).commands_for(step).get(Link.transmit.calls.size)
+  }
+
+  claim if succeeds {
+    Link.transmit.calls.size == (old self).commands_for(step).size and is_at_rest()
+  }
+
+  claim if succeeds {
+    @arm?.target == if step is :move_to(target) { target } else { old @arm?.target }
+  }
+
+  claim @steps_done == old @steps_done + if succeeds { 1 } else { 0 }
+  claim if succeeds {
+    last Link.await_acknowledgement returned actual and @position() == actual
+  }
 
   arm = @arm.take() else fail (@stop else panic("a run without an arm has stopped"))
   @arm = carry_out(arm, step) catch stopped {
@@ -178,6 +236,30 @@ fn travel(take start: Arm, target: Position) -> Arm fails Stopped {
   }
 
   arm.send(:move_z(target.z)).confirm()
+}
+
+// The commands that a step takes, from wherever the arm was last told to be.
+spec fn Handler.commands_for(self, step: Step) -> [Command] {
+  from = @arm?.target else return []
+  match step {
+    :move_to(to) if to.x == from.x and to.y == from.y => [:move_z(to.z)]
+    :move_to(to) => [:move_z(@deck.travel_height(from.z)), :move_xy(to.x, to.y), :move_z(to.z)]
+    :aspirate(volume) => [:aspirate(volume)]
+    :dispense(volume) => [:dispense(volume)]
+  }
+}
+
+spec fn may_transmit(deck: Deck, command: Command) -> Bool {
+  is_idle()
+    and is_within_limits(deck, command)
+    and if command is :move_xy(_, _) {
+      last Link.await_acknowledgement returned actual and actual.z >= deck.safe_z
+    }
+}
+
+// Nothing is under way, and the arm wasn't left partway through a move.
+spec fn is_at_rest() -> Bool {
+  is_idle() and not (last Link.transmit(_, command) returned _ and command is :move_xy(_, _))
 }
 
 spec fn is_allowed(deck: Deck, step: Step) -> Bool {

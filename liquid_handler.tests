@@ -114,6 +114,14 @@ test "an empty list sends nothing" {
   expect Serial.commands == [:hello]
 }
 
+test "steps that change nothing, or repeat, are still sent and counted" {
+  var handler = connect(bench)
+  handler.run([:aspirate(0), :dispense(0), :dispense(0), :move_to(at(0, 0, 0))])
+  expect Serial.commands == [:hello, :aspirate(0), :dispense(0), :dispense(0), :move_z(0)]
+  handler.run([:aspirate(5), :aspirate(5)])
+  expect Serial.held == 10 and handler.steps_done == 6
+}
+
 test "a dispense whose acknowledgement is lost isn't repeated" {
   var handler = connect(bench)
   handler.aspirate(100)
