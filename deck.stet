@@ -30,6 +30,8 @@ pub Axis is Shown {
 }
 
 pub fn Position.along(self, axis: Axis) -> Millimeters {
+  claim result == [@x, @y, @z][Int(axis)]
+
   match axis {
     :x => @x
     :y => @y
@@ -51,6 +53,11 @@ pub data Deck {
 // Returns the first axis on which the target is outside the limits, or none if it's allowed.
 pub fn Deck.axis_outside(self, target: Position) -> Axis? {
   claim (result is none) == @allows(target)
+  claim result == first_axis(
+    not (@min.x <= target.x <= @max.x),
+    not (@min.y <= target.y <= @max.y),
+    not (@min.z <= target.z <= @max.z),
+  )
 
   for axis in Axis.all {
     if not (@min.along(axis) <= target.along(axis) <= @max.along(axis)) { return axis }
@@ -62,6 +69,11 @@ pub fn Deck.axis_outside(self, target: Position) -> Axis? {
 // Returns the first axis on which the arm is too far from its target, or none if it has arrived.
 pub fn Deck.axis_off_target(self, target: Position, actual: Position) -> Axis? {
   claim (result is none) == @is_on_target(target, actual)
+  claim result == first_axis(
+    (actual.x - target.x).abs() > @tolerance,
+    (actual.y - target.y).abs() > @tolerance,
+    (actual.z - target.z).abs() > @tolerance,
+  )
 
   for axis in Axis.all {
     if (actual.along(axis) - target.along(axis)).abs() > @tolerance { return axis }
@@ -91,4 +103,8 @@ pub spec fn Deck.is_on_target(self, target: Position, actual: Position) -> Bool 
   target.x - @tolerance <= actual.x <= target.x + @tolerance
     and target.y - @tolerance <= actual.y <= target.y + @tolerance
     and target.z - @tolerance <= actual.z <= target.z + @tolerance
+}
+
+spec fn first_axis(is_x: Bool, is_y: Bool, is_z: Bool) -> Axis? {
+  if is_x { :x } else if is_y { :y } else if is_z { :z } else { none }
 }

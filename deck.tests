@@ -6,6 +6,14 @@ pub const bench = Deck {
   tolerance: 0.1,
 }
 
+// No two of this deck's numbers are the same, so none can stand in for another.
+pub const lopsided = Deck {
+  min: Position { x: -50, y: 20, z: -7 },
+  max: Position { x: 150, y: 90, z: 60 },
+  safe_z: 40,
+  tolerance: 0.25,
+}
+
 pub fn at(x: Millimeters, y: Millimeters, z: Millimeters) -> Position { Position { x, y, z } }
 
 test "the limits themselves are allowed, and a micrometer beyond them isn't" {

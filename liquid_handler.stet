@@ -90,6 +90,11 @@ pub fn Handler.position(self) -> Position? { @arm?.acknowledged }
 // Moves the tip to the target. If X or Y has to change, it goes up, across and then down.
 pub fn Handler.move_to(edit self, target: Position) fails OutsideDeck | Stopped uses Serial, Clock {
   claim if not (old @deck).allows(target) { fails and Serial.write never called }
+  claim (fails OutsideDeck) == (old @stop is none and not (old @deck).allows(target))
+  claim if fails OutsideDeck(refusal) {
+    refusal.target == target and is_accurate(refusal, old @deck)
+  }
+
   claim if succeeds {
     @position() is some(actual) and @deck.is_on_target(target, actual)
   }
@@ -130,6 +135,12 @@ pub fn Handler.run(edit self, steps: [Step]) fails OutsideDeck | Stopped uses Se
   claim if not is_safe { fails and Serial.write never called }
   claim (fails OutsideDeck) == (old @stop is none and not is_safe)
   claim if fails OutsideDeck { @stop is none }
+
+  // A refusal is about the first target that's outside.
+  claim if fails OutsideDeck(refusal) {
+    steps.first_where(step => not is_allowed(old @deck, step)) == :move_to(refusal.target)
+      and is_accurate(refusal, old @deck)
+  }
 
   // The steps are taken once each and in order, and nothing else is sent. Success means that all of
   // them were confirmed.
@@ -264,6 +275,13 @@ spec fn is_at_rest() -> Bool {
 
 spec fn is_allowed(deck: Deck, step: Step) -> Bool {
   if step is :move_to(target) { deck.allows(target) } else { true }
+}
+
+// The refusal names the first axis that's outside, and that axis's own limits.
+spec fn is_accurate(refusal: OutsideDeck, deck: Deck) -> Bool {
+  deck.axis_outside(refusal.target) == refusal.axis
+    and refusal.min == deck.min.along(refusal.axis)
+    and refusal.max == deck.max.along(refusal.axis)
 }
 
 // `earlier` is the position that was last acknowledged before this call.

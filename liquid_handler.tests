@@ -1,4 +1,4 @@
-import ./deck { at, bench }
+import ./deck { at, bench, lopsided }
 
 with liquid_handler
 
@@ -57,6 +57,25 @@ test "a target outside the deck is refused, and the run can go on" {
 
   expect Serial.commands == [:hello]
   expect handler.move_to(at(20, 40, 0)) succeeds
+}
+
+test "a refusal gives the limits of the first axis that's outside" {
+  (target, axis, low, high): (Position, Axis, Millimeters, Millimeters) = each(
+    (at(-50.001, 30, 0), :x, -50, 150),
+    (at(150.001, 0, 99), :x, -50, 150),
+    (at(0, 19.999, 0), :y, 20, 90),
+    (at(0, 90.001, 99), :y, 20, 90),
+    (at(0, 30, -7.001), :z, -7, 60),
+    (at(0, 30, 60.001), :z, -7, 60),
+  )
+  var handler = connect(lopsided)
+  expect handler.move_to(target) fails OutsideDeck { target, axis, min: low, max: high }
+  expect handler.run([
+    :move_to(at(0, 30, 0)),
+    :move_to(target),
+    :move_to(at(999, 30, 0)),
+  ]) fails OutsideDeck { target, axis, min: low, max: high }
+  expect Serial.commands == [:hello] and handler.steps_done == 0
 }
 
 expect "{OutsideDeck { target: at(401, 2, 3), axis: :x, min: 0, max: 400 }}"
