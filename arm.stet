@@ -39,6 +39,12 @@ pub fn Arm.connect(deck: Deck, timeout: Duration) -> Arm fails Stopped {
       and result.deck == deck
   }
 
+  claim fails == (Link.transmit failed or Link.await_acknowledgement failed)
+  claim if fails Stopped(report) {
+    report.command == :hello
+      and (Link.transmit failed report.cause or Link.await_acknowledgement failed report.cause)
+  }
+
   var link = Link.new(timeout)
   position = {
     link.transmit(:hello)
@@ -56,7 +62,11 @@ pub fn Arm.send(take self, command: Command) -> Sent fails Stopped {
 
   claim before Link.transmit(_, transmitted) { transmitted == command }
   claim Link.transmit.calls.size == 1
-  claim if succeeds { result.deck == old @deck }
+  claim if succeeds { result.deck == old @deck and result.command == command }
+  claim fails == Link.transmit failed
+  claim if fails Stopped(report) {
+    report.command == command and Link.transmit failed report.cause
+  }
 
   // A move changes the target on its own axes, and the others have to stay where they were.
   claim if succeeds {
@@ -80,6 +90,19 @@ pub fn Sent.confirm(take self) -> Arm fails Stopped {
     == any Link.await_acknowledgement(_) returned actual {
       (old @deck).is_on_target(old @target, actual)
     }
+
+  // The report names the command, and what really went wrong.
+  claim if fails Stopped(report) {
+    report.command == old @command
+      and if report.cause is :off_target(miss) {
+        last Link.await_acknowledgement returned miss.actual
+          and miss.target == old @target
+          and miss.axis == (old @deck).axis_off_target(miss.target, miss.actual)
+          and report.last_seen == miss.actual
+      } else {
+        Link.await_acknowledgement failed report.cause
+      }
+  }
 
   var sent = self
   actual = sent.link.await_acknowledgement() catch cause { fail sent.abort(cause) }

@@ -27,6 +27,10 @@ pub fn Link.transmit(edit self, command: Command) fails Cause {
     Request.decode(frame) == Request { sequence: old @sequence +% 1, command }
   }
 
+  // Only a write that's known to be whole counts, and the replies so far are kept.
+  claim succeeds == Serial.write returned :written
+  claim identical(self, Link { ..old self, sequence: @sequence })
+
   @sequence = @sequence +% 1
   match Serial.write(Request { sequence: @sequence, command }.encode()) {
     :written => {}
@@ -89,6 +93,12 @@ pub fn Link.await_acknowledgement(edit self) -> Position fails Cause {
   claim if fails :no_acknowledgement(limit) {
     limit == old @timeout and last Clock.monotonic returned now and is_overdue(now, limit)
   }
+
+  // The only other way to fail is a read that does.
+  claim (fails :line_failed(_) | :canceled)
+    == any Serial.read() returned answer { answer is :failed(_) | :malformed | :canceled }
+  claim never fails :off_target(_)
+  claim @sequence == old @sequence and @timeout == old @timeout
 
   deadline = Clock.monotonic() + @timeout
   loop {

@@ -8,7 +8,7 @@ pub module
 
 must only panic explicitly
 
-import ./arm { Arm, is_within_limits }
+import ./arm { Arm, Sent, is_within_limits }
 import ./deck
 import ./link { Link, is_idle }
 import ./protocol { Command }
@@ -68,6 +68,15 @@ pub unique type Handler {
   // The safety rules hold within each call, including that of a method that's added later.
   claim every pub method {
     before Link.transmit(_, command) { may_transmit(old @deck, command) }
+  }
+
+  // A run stops only if a command fails. That call and every later one fail with its report.
+  claim every pub method {
+    if fails Stopped(report) {
+      @stop == report and (old @stop is not none or is_from_command(report))
+    } else {
+      @stop is none
+    }
   }
 
   // Each call leaves the run either stopped, or ready for the next call.
@@ -179,6 +188,9 @@ fn Handler.perform(edit self, step: Step) fails Stopped {
 
   // Any failure ends the run.
   claim fails == (@stop is not none)
+  claim if @stop is some(report) {
+    fails report and (old @stop is not none or is_from_command(report))
+  }
 
   // What's sent is what was asked for, and liquid is never moved twice.
   claim before Link.transmit(_, command) {
@@ -260,12 +272,23 @@ spec fn Handler.commands_for(self, step: Step) -> [Command] {
   }
 }
 
+// What proved.stet claims of a whole run, for the commands of one call. It keeps that proof quick.
 spec fn may_transmit(deck: Deck, command: Command) -> Bool {
   is_idle()
     and is_within_limits(deck, command)
     and if command is :move_xy(_, _) {
       last Link.await_acknowledgement returned actual and actual.z >= deck.safe_z
     }
+    and if last Link.transmit(_, previous) returned _ and previous is :move_xy(x, y) {
+      last Link.await_acknowledgement returned actual
+        and x - deck.tolerance <= actual.x <= x + deck.tolerance
+        and y - deck.tolerance <= actual.y <= y + deck.tolerance
+        and actual.z >= deck.safe_z
+    }
+}
+
+spec fn is_from_command(report: Stopped) -> Bool {
+  Arm.send failed report or Sent.confirm failed report
 }
 
 // Nothing is under way, and the arm wasn't left partway through a move.
