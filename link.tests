@@ -153,6 +153,12 @@ test "a broken read fails the line" {
   expect link.ask(:move_z(50)) fails :line_failed(_)
 }
 
+test "a broken read is reported in the provider's words" {
+  var link = greeted_link()
+  Serial.read.answer_next(:failed("gone"))
+  expect link.ask(:move_z(50)) fails :line_failed("gone")
+}
+
 test "the caller's own deadline ends the wait" {
   var link = greeted_link()
   Serial.lag = 1s

@@ -177,3 +177,37 @@ test "a stopped run keeps giving its report, whatever it's asked" {
   expect handler.run([]) fails Stopped { command: :dispense(1), .. }
   expect handler.move_to(at(-1, 0, 0)) fails Stopped { command: :dispense(1), .. }
 }
+
+test "a report has the arm's latest position, whatever stopped the run" {
+  var handler = connect(lopsided)
+  handler.move_to(at(0, 30, 5))
+  Serial.offset = at(0, 0, 0.2)  // The handler's next position report shows this.
+  if each(true, false) { Serial.drop_acknowledgement() } else { Serial.capacity = 0 }
+
+  expect handler.aspirate(1) fails Stopped { last_seen: at(0, 30, 5.2), .. }
+}
+
+test "a failed connection reports where the arm was seen, if it was" {
+  Serial.offset = at(1, 2, 3)
+  Serial.drop_acknowledgement()
+  expect connect(bench, timeout: 1s) fails Stopped {
+    command: :hello,
+    cause: :no_acknowledgement(1s),
+    last_seen: at(1, 2, 3),
+  }
+
+  Serial.is_unplugged = true
+  expect connect(bench) fails Stopped {
+    command: :hello,
+    cause: :line_failed("unplugged"),
+    last_seen: none,
+  }
+}
+
+test "the timeout is for each command, and not for the whole run" {
+  Serial.lag = 900ms
+  var handler = connect(bench, timeout: 1s)
+  handler.run(transfer)
+  Serial.lag = 1200ms
+  expect handler.aspirate(1) fails Stopped { cause: :no_acknowledgement(1s), .. }
+}

@@ -28,3 +28,40 @@ test "a report says how far off the arm is" {
     actual: at(1, 2, 3),
   })).contains("the arm is 0.250 mm from its target (1.000, 2.250, 3.000) on Y.")
 }
+
+fn words_for(command: Command) -> Text { "{command}" }
+
+test words_for {
+  :hello            => "connect"
+  :move_z(-1.5)     => "move Z to -1.500"
+  :move_xy(1, 2.25) => "move X and Y to (1.000, 2.250)"
+  :aspirate(0.5)    => "aspirate 0.500 µL"
+  :dispense(20)     => "dispense 20.000 µL"
+}
+
+test "each cause has its own words, with a warning only if the outcome is unknown" {
+  warning = "The command may have been carried out."
+  (cause, words): (Cause, Text) = each(
+    (
+      :rejected(:out_of_sequence),
+      "the handler rejected it: it was restarted, or another run has taken it over.",
+    ),
+    (:rejected(:pipette_full), "the handler rejected it: the pipette can't hold that much."),
+    (:rejected(:pipette_empty), "the handler rejected it: the pipette doesn't have that much."),
+    (:rejected(:hardware_fault(-17)), "the handler rejected it: hardware fault -17."),
+    (:no_acknowledgement(1500ms), "no acknowledgement came within 1.5s. {warning}"),
+    (:line_failed("unplugged"), "the serial line failed: unplugged. {warning}"),
+    (:canceled, "the task was canceled. {warning}"),
+  )
+  expect stopped_by(cause)
+    == "The run stopped while trying to dispense 20.000 µL, because {words} The arm was last seen "
+      + "at (1.000, 2.000, 3.000)."
+}
+
+test "a report measures the miss along the axis that it names, in either direction" {
+  (axis, distance, name): (Axis, Str, Str) =
+    each((:x, "0.500", "X"), (:y, "0.250", "Y"), (:z, "7.000", "Z"))
+  miss = OffTarget { axis, target: at(1, 2, 3), actual: at(1.5, 1.75, 10) }
+  expect stopped_by(:off_target(miss))
+    .contains("because the arm is {distance} mm from its target (1.000, 2.000, 3.000) on {name}. ")
+}
