@@ -43,3 +43,10 @@ test "the arm travels a tolerance above the safe height, or higher if it's alrea
 }
 
 expect "{at(1, -2.5, 0.001)}" == "(1.000, -2.500, 0.001)"
+
+test "a deck may be a single point, with no tolerance" {
+  point = at(1, 2, 3)
+  deck = Deck { min: point, max: point, safe_z: 3, tolerance: 0 }
+  expect deck.axis_outside(point) is none and deck.axis_off_target(point, point) is none
+  expect deck.travel_height(each(0, 3, 5)) == 3
+}

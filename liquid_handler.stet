@@ -47,6 +47,11 @@ pub OutsideDeck is Shown {
 claim never uses Serial.write except [Link.transmit]
 claim never uses Link.transmit except [Arm.connect, Arm.send]
 
+// Nor can it swallow a reply, or get past a stopped run by quietly starting another.
+claim never uses Serial.read except [Link.await_acknowledgement]
+claim never uses Link.await_acknowledgement except [Arm.connect, Sent.confirm]
+claim never uses Arm.connect except [connect]
+
 pub type Step = move_to(Position) | aspirate(Microliters) | dispense(Microliters)
 
 // One run on a handler. Once it has stopped, every call fails with the same report and sends
