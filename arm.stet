@@ -45,6 +45,9 @@ pub fn Arm.connect(deck: Deck, timeout: Duration) -> Arm fails Stopped {
       and (Link.transmit failed report.cause or Link.await_acknowledgement failed report.cause)
   }
 
+  claim before Link.await_acknowledgement(link) { link.timeout == timeout }
+  claim if succeeds { result.link.timeout == timeout }
+
   var link = Link.new(timeout)
   position = {
     link.transmit(:hello)
@@ -75,6 +78,11 @@ pub fn Arm.send(take self, command: Command) -> Sent fails Stopped {
       and result.target.z == (if command is :move_z(z) { z } else { old @target.z })
   }
 
+  // The session goes on, with its numbers and its timeout.
+  claim before Link.transmit(used, _) { identical(used, old @link) }
+  claim every Link.transmit(used, _) returned _ { succeeds and identical(result.link, used) }
+  claim if fails Stopped(report) { report.last_seen == old @link.last_seen }
+
   Arm { deck, target, link, .. } = take self
   var sent = Sent { deck, target: target_after(target, command), command, link }
   sent.link.transmit(command) catch cause { fail sent.abort(cause) }
@@ -102,6 +110,13 @@ pub fn Sent.confirm(take self) -> Arm fails Stopped {
       } else {
         Link.await_acknowledgement failed report.cause
       }
+  }
+
+  // The session goes on, with its numbers, its timeout and whatever it has heard.
+  claim before Link.await_acknowledgement(used) { identical(used, old @link) }
+  claim every Link.await_acknowledgement(used) returned _ { fails or identical(result.link, used) }
+  claim every Link.await_acknowledgement(used) failed _ {
+    fails Stopped(report) and report.last_seen == used.last_seen
   }
 
   var sent = self

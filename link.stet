@@ -7,7 +7,7 @@ import ./report { Cause }
 import ./wire_format { is_reply_frame }
 
 pub type Link {
-  timeout: Duration,
+  pub readonly timeout: Duration,
   pub readonly sequence: u32,  // the number of the latest command
   pub readonly last_seen: Position? = none,
   reader: FrameReader = FrameReader.new(),
@@ -16,6 +16,9 @@ pub type Link {
 // The numbers start at random, so that the replies that an earlier run left on the line can't pass
 // for this one's.
 pub fn Link.new(timeout: Duration) -> Link {
+  claim result.timeout == timeout and result.last_seen is none
+  claim last Random.below(0x1_0000_0000) returned number and result.sequence == number
+
   Link { timeout, sequence: u32.wrap(Random.below(1 << 32)) }
 }
 

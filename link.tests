@@ -33,6 +33,23 @@ ChatteringLine is Serial {
   }
 }
 
+// Never answers a read or finishes a write, so only the port's own time limits end them.
+type StuckLine {}
+
+StuckLine is Serial {
+  forward open
+
+  fn write(self, _bytes: [u8]) -> Serial.write {
+    Sim.delay(3_600_000)
+    :written
+  }
+
+  fn read(self) -> Serial.read {
+    Sim.delay(3_600_000)
+    :received([])
+  }
+}
+
 test "a slow acknowledgement is waited for" {
   var link = greeted_link()
   Serial.lag = 1900ms
@@ -79,6 +96,39 @@ test "a handler that keeps talking and never arrives runs out of time" {
   }
 
   expect 2s <= Clock.monotonic() - start <= 2100ms
+}
+
+test "a read that hangs puts off the timeout by 100 ms at most" {
+  timeout = each(1ms, 250ms, 2001ms)
+  var link = Link.new(timeout)
+  start = Clock.monotonic()
+  with Serial = StuckLine {} {
+    expect link.await_acknowledgement() fails :no_acknowledgement(timeout)
+  }
+
+  expect timeout <= Clock.monotonic() - start <= timeout + 100ms
+}
+
+test "a write that hangs is given up after 5 s" {
+  var link = Link.new(2s)
+  start = Clock.monotonic()
+  with Serial = StuckLine {} {
+    expect link.transmit(:hello) fails :line_failed("a write didn't finish in time")
+  }
+
+  expect Clock.monotonic() - start == 5s
+}
+
+test "only this command's latest position report says where the arm was last seen" {
+  var link = greeted_link()
+  Serial.drop_acknowledgement()
+  link.transmit(:move_z(50))
+  Serial.inject(reply_frame(link.sequence, :position(at(0, 0, 10))))
+  Serial.inject(reply_frame(link.sequence, :position(at(0, 0, 20))))
+  Serial.inject(reply_frame(link.sequence -% 1, :position(at(9, 9, 9))))
+  Serial.inject(reply_frame(link.sequence +% 1, :acknowledged(at(9, 9, 9))))
+  expect link.await_acknowledgement() fails :no_acknowledgement(_)
+  expect link.last_seen == at(0, 0, 20)
 }
 
 test "a damaged, stale or echoed frame is no acknowledgement" {
@@ -153,10 +203,14 @@ test "a broken read fails the line" {
   expect link.ask(:move_z(50)) fails :line_failed(_)
 }
 
-test "a broken read is reported in the provider's words" {
+test "a broken line is reported in the provider's words, if it has any" {
   var link = greeted_link()
   Serial.read.answer_next(:failed("gone"))
   expect link.ask(:move_z(50)) fails :line_failed("gone")
+  Serial.read.answer_next(:malformed)
+  expect link.ask(:move_z(50)) fails :line_failed("a read gave no valid result")
+  Serial.write.answer_next(:malformed)
+  expect link.ask(:move_z(50)) fails :line_failed("a write gave no valid result")
 }
 
 test "the caller's own deadline ends the wait" {

@@ -95,6 +95,11 @@ pub unique type Handler {
 // Starts a run, and moves nothing. `timeout` is how long each command may take.
 pub fn connect(deck: Deck, timeout: Duration = 30s) -> Handler fails Stopped
     uses Serial, Clock, Random {
+  claim before Arm.connect(_, limit) { limit == timeout }
+  claim if succeeds {
+    result.deck == deck and result.steps_done == 0 and result.stop is none
+  }
+
   Handler { deck, arm: Arm.connect(deck, timeout) }
 }
 
