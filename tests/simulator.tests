@@ -9,7 +9,10 @@ with liquid_handler
 // Sends a command, and returns what the handler says about it in the next second.
 fn ask(sequence: u32, command: Command) -> List<Message> {
   expect Serial.write(Request { sequence, command }.encode()) is :written
+  listen(sequence)
+}
 
+fn listen(sequence: u32) -> List<Message> {
   var messages = List<Message>()
   deadline = Clock.monotonic() + 1s
   while Clock.monotonic() < deadline {
@@ -68,4 +71,65 @@ test "a command is rejected if it's repeated, skips a number or has no session" 
   Serial.restart()
   expect ask(1, :aspirate(5)) == [:rejected(:out_of_sequence)]
   expect Serial.held == 5
+}
+
+// Importers judge their scripts by these records, so they mustn't look better than the truth.
+test "the lowest travel is the lowest of all so far, at either end of a move" {
+  _ = ask(1, :hello)
+  _ = ask(2, :move_z(50))
+  Serial.drift = at(0, 0, 1)
+  _ = ask(3, :move_xy(1, 2))
+  expect Serial.lowest_travel == 50
+  _ = ask(4, :move_z(90))
+  _ = ask(5, :move_xy(3, 4))
+  expect Serial.lowest_travel == 50
+}
+
+test "liquid is recorded where the arm really is, and moving it adds no drift" {
+  _ = ask(1, :hello)
+  Serial.offset = at(1, 2, 3)
+  Serial.drift = at(1, 1, 1)
+  _ = ask(2, :aspirate(5))
+  _ = ask(3, :dispense(2))
+  expect Serial.transfers == [:aspirated(5, at(1, 2, 3)), :dispensed(2, at(1, 2, 3))]
+  expect Serial.held == 3 and Serial.position() == at(1, 2, 3)
+}
+
+test "several acknowledgements can be dropped" {
+  Serial.drop_acknowledgement()
+  Serial.drop_acknowledgement(after: 2)
+  expect [ask(1, :hello).size, ask(2, :hello).size, ask(3, :hello).size] == [1, 2, 1]
+}
+
+test "a command waits its turn behind a slow one" {
+  Serial.lag = 700ms
+  expect Serial.write(Request { sequence: 1, command: :hello }.encode()) is :written
+  expect ask(2, :move_z(5)) == [:position(at(0, 0, 0))]
+  expect listen(2) == [:acknowledged(at(0, 0, 5))]
+}
+
+test "a restart loses the replies that were still to come" {
+  Serial.lag = 1500ms
+  _ = ask(1, :hello)
+  Serial.restart()
+  expect listen(1) == []
+}
+
+test "injected bytes aren't held back by the lag" {
+  Serial.lag = 5s
+  Serial.inject("noise")
+  expect Serial.read() is :received(bytes) and bytes == "noise".bytes
+}
+
+test "a frame may be written in pieces" {
+  frame = Request { sequence: 1, command: :hello }.encode()
+  expect Serial.write(frame[..9]) is :written and Serial.commands == []
+  expect Serial.write(frame[9..]) is :written and Serial.commands == [:hello]
+}
+
+test "an unplugged handler can't be opened, written or read" {
+  Serial.is_unplugged = true
+  expect Serial.open("/dev/ttyUSB0") is :failed(_) and Serial.read() is :failed(_)
+  expect Serial.write(Request { sequence: 1, command: :hello }.encode()) is :failed(_)
+  expect Serial.commands == []
 }
