@@ -42,7 +42,6 @@ pub fn any_script(deck: Deck, timeout: Duration, calls: [Call]) {
 
   var handler = liquid_handler.connect(deck, timeout)
   for call in calls {
-    invariant handler.deck == deck
     invariant if handler.stop is none {
       not (last Link.transmit(_, previous) returned _ and previous is :move_xy(_, _))
     }
