@@ -10,7 +10,9 @@
 3. A target outside the deck limits is refused before anything is sent.
 4. The handler is told what the script meant. Encoding a command into a frame and decoding the frame gives the same command.
 5. Once something goes wrong, the run stops with a report and sends nothing more, so no liquid is drawn or dispensed twice.
-6. A damaged, stale or missing reply is never taken for an acknowledgement.
+6. A damaged, stale or missing reply is never taken for an acknowledgement. Nor is one that follows a rejection.
+7. No step is skipped, repeated or taken out of order, even one that changes nothing. A call that succeeds has had every step confirmed.
+8. Nothing that the handler sends can keep a command waiting past its timeout.
 
 ## Other rules
 - The deck limits and the tolerance include their ends. One tolerance applies to each axis separately.
@@ -20,5 +22,6 @@
 - The position found on connecting counts as the first target, even if it's outside the deck. The first move to another X or Y lifts the arm where it stands and brings it in.
 - An axis that a command doesn't move is compared with where it was last told to be, so drift is caught once it adds up. Aspirations and dispenses are checked in the same way. An arm that's knocked while idle is only noticed at its next acknowledgement.
 - Connecting is allowed after a run has stopped. It sends only a hello, which moves nothing, and it ends any earlier run on that handler.
-- A position report never counts as an acknowledgement, or extends a timeout. A timeout may be noticed up to 100 ms late.
+- A position report never counts as an acknowledgement. A timeout is counted from just after the command's write, which may itself take 5 s, and may be noticed up to 100 ms late.
+- A refusal or a miss names the first axis that's at fault, in the order X, Y, Z.
 - The package doesn't track how much the pipette holds. The handler rejects too large a volume, and that stops the run.

@@ -75,19 +75,41 @@ test "a lost acknowledgement stops the run" with liquid_handler {
 It can also be knocked aside, restarted, unplugged or given noise. [liquid_handler.fakes](liquid_handler.fakes) describes each of those, and what it records.
 
 ## What's proved
-These hold within one run, for any script and whatever the line answers. They're about the frames that the package writes, so they can't stop a program from writing to `Serial` itself, or a handler from misreporting its position.
+These hold within one run, for any script and whatever the line answers.
+
+**Safety**
 - No command moves X or Y unless the last acknowledged Z is at or above the safe height.
 - A command is sent only once the one before it has been acknowledged within tolerance of its target on every axis, including the axes that it didn't move. When `move_to` succeeds, the arm was acknowledged within tolerance of the position that you gave.
-- A target outside the deck limits is refused before anything is sent, even if it's the last of a list. No other target is refused as outside, and no command has a coordinate outside the limits.
-- Encoding a command or a reply into a frame and decoding the frame gives the same one.
-- A call of `aspirate` or `dispense` writes at most one frame, which has the volume that you gave. A run that has stopped sends nothing more.
-- An acknowledgement is taken only from a frame that decodes as one, and has the latest command's sequence number.
+- A target outside the deck limits is refused before anything is sent, even if it's the last of a list. No other target is refused as outside, and no command has a coordinate outside the limits. The refusal gives the first such target, its first axis that's outside, and that axis's limits.
+
+**Steps**
+- A call sends its steps once each and in order, and nothing else. A move is up, across and down, or just Z if X and Y stay the same. An aspiration or a dispense is one frame, with the volume that you gave.
+- When a call succeeds, all of its steps were sent and acknowledged. Whether or not it succeeds, `steps_done` grows by the number that were.
+- A run stops only if the line fails, the task is canceled, or a command is rejected, times out or ends off target. It then sends nothing more, and every call fails with the same report. That has the command and the cause, and for a miss, the axis, the target and the acknowledged position.
+
+**Replies**
+- An acknowledgement is taken only from bytes that came over the line as one whole frame, with a matching checksum and the latest command's sequence number.
+- The first acknowledgement or rejection that's found for a command settles it, whatever follows. Every kind of rejection stops the run.
+- No read begins once the clock shows that the command's timeout has passed, whatever the handler has sent meanwhile. Nor does a command time out sooner. The time is counted from just after its write.
+
+**Frames**
+- Commands and replies are encoded byte for byte as PROTOCOL.md says, and no other bytes decode as one. So encoding and decoding gives the same command or reply.
+- The frame reader returns the first whole frame in the bytes that it's been given, however they were split up and whatever noise comes before it.
+
+## Where the proofs stop
+- They're about the bytes that the package writes and reads. They can't stop a program from using `Serial` itself, or a handler from misreporting its position.
+- They judge frames by [wire_format.stet](wire_format.stet), a transcription of PROTOCOL.md, and take the checksum from Stet's CRC-32.
+- They don't say that a call ever returns. That relies on the clock, and on the time limits of `Serial`'s operations.
 
 ## What's only tested
-- That frames match PROTOCOL.md, that the checksum catches damage, and that frames are found among noise.
-- That a sound handler finishes a script, with each step taken once and in order.
-- Timeouts, the reports' contents, and the simulated handler.
+- That wire_format.stet and the checksum match PROTOCOL.md, against a frame of each kind that was made in Python.
+- That the checksum catches damage: any one or two bits, and samples of a changed byte.
+- That no reply is lost between the line and the frame reader, and so that a sound handler finishes a script. That's compared with a plain model, on generated decks and steps.
+- That a timeout is noticed within 100 ms, and that a write that hangs is given up after 5 s.
+- The words of the reports and refusals, and where a report says that the arm was last seen.
 - Two runs on one line, and replies left over from an earlier run. Telling those apart relies on a random 32-bit sequence number.
-- The demo's provider, on a pseudo-terminal. Nothing has been run on real hardware.
+- That a program doesn't compile if it copies a run, clears its stop or reaches the layers below it.
+- The simulated handler, and the demo's provider on a pseudo-terminal. Nothing has been run on real hardware.
 
+## What's checked at run time
 A `Deck` whose limits contradict each other, or a number beyond a frame's range (about 2 km or 2 L), is caught by the compiler or by a panic where you make the value.

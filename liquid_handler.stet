@@ -118,6 +118,7 @@ pub fn Handler.move_to(edit self, target: Position) fails OutsideDeck | Stopped 
     @position() is some(actual) and @deck.is_on_target(target, actual)
   }
 
+  // The move is taken once, and nothing else is sent.
   claim before Handler.perform(_, step) { step == :move_to(target) }
   claim Handler.perform.calls.size <= 1
   claim if succeeds { Handler.perform returned _ }
