@@ -106,7 +106,7 @@ These hold within one run, for any script and whatever the line answers.
 - That the checksum catches damage: any one or two bits, and samples of a changed byte.
 - That no reply is lost between the line and the frame reader, and so that a sound handler finishes a script. That's compared with a plain model, on generated decks and steps.
 - That a timeout is noticed within 100 ms, and that a write that hangs is given up after 5 s.
-- The words of the reports and refusals, and where a report says that the arm was last seen.
+- The words of the reports and refusals, whether a failed read or write is blamed on the line or on a cancel, and where a report says that the arm was last seen.
 - Two runs on one line, and replies left over from an earlier run. Telling those apart relies on a random 32-bit sequence number.
 - That a program doesn't compile if it copies a run, clears its stop or reaches the layers below it.
 - The simulated handler, and the demo's provider on a pseudo-terminal. Nothing has been run on real hardware.
