@@ -15,7 +15,7 @@ The second run drifts, and ends with:
 With a handler that speaks [PROTOCOL.md](PROTOCOL.md), run `tmp/demo /dev/ttyUSB0`.
 
 ## Write a script
-Add the package with `stet add DIR lab/liquid_handler`, and write `may use Clock, Random`, indented, below its line in your package.stet. Lengths are in millimeters and volumes in microliters, each with three decimal places. Z grows upward.
+Add the package with `stet add DIR lab/liquid_handler`, and write `may use Clock, Random, tasks`, indented, below its line in your package.stet. Lengths are in millimeters and volumes in microliters, each with three decimal places. Z grows upward.
 
 ```stet
 import lab/liquid_handler { Deck, Position, Serial }
@@ -47,6 +47,8 @@ fn transfer() {
 A call fails in one of two ways, and both print as a sentence.
 - `OutsideDeck`: nothing was sent, and the run can go on.
 - `Stopped`: the arm was off target, no acknowledgement came, the handler rejected the command, the line failed or the task was canceled. Every later call fails with the same report. Nothing is retried, and there's no emergency stop. See to the handler, and then `connect` again.
+
+Every command after connecting counts as a side effect, so by default `backoff.retry` won't repeat a script that has sent one. `backoff.retry_any_failure` would, and could dispense twice.
 
 The package reaches the device through its `Serial` port, which your program provides and opens. Copy [src/demo/device.stet](src/demo/device.stet), change its import to `lab/liquid_handler`, and call your script as [src/demo/main.stet](src/demo/main.stet) does.
 
@@ -107,6 +109,7 @@ These hold within one run, for any script and whatever the line answers.
 - That no reply is lost between the line and the frame reader, and so that a sound handler finishes a script. That's compared with a plain model, on generated decks and steps.
 - That a timeout is noticed within 100 ms, and that a write that hangs is given up after 5 s.
 - The words of the reports and refusals, whether a failed read or write is blamed on the line or on a cancel, and where a report says that the arm was last seen.
+- That `backoff.retry` doesn't repeat a script that has sent a command after connecting.
 - Two runs on one line, and replies left over from an earlier run. Telling those apart relies on a random 32-bit sequence number.
 - That a program doesn't compile if it copies a run, clears its stop or reaches the layers below it.
 - The simulated handler, and the demo's provider on a pseudo-terminal. Nothing has been run on real hardware.

@@ -4,6 +4,7 @@
 // and only an acknowledgement within tolerance gives it back. So there's nothing to send the next
 // command with while one is under way, or after one has gone wrong.
 
+import tasks
 import ./deck { Deck, Position }
 import ./link { Link, is_idle }
 import ./protocol { Command }
@@ -82,6 +83,10 @@ pub fn Arm.send(take self, command: Command) -> Sent fails Stopped {
   claim before Link.transmit(used, _) { identical(used, old @link) }
   claim every Link.transmit(used, _) returned _ { succeeds and identical(result.link, used) }
   claim if fails Stopped(report) { report.last_seen == old @link.last_seen }
+
+  // Without this, a caller's `backoff.retry` would take a stopped script to have done nothing, and
+  // run it again. A hello isn't marked, so that connecting can still be retried.
+  tasks.mark_side_effect()
 
   Arm { deck, target, link, .. } = take self
   var sent = Sent { deck, target: target_after(target, command), command, link }

@@ -107,7 +107,8 @@ pub fn connect(deck: Deck, timeout: Duration = 30s) -> Handler fails Stopped
 pub fn Handler.position(self) -> Position? { @arm?.acknowledged }
 
 // Moves the tip to the target. If X or Y has to change, it goes up, across and then down.
-pub fn Handler.move_to(edit self, target: Position) fails OutsideDeck | Stopped uses Serial, Clock {
+pub fn Handler.move_to(edit self, target: Position) fails OutsideDeck | Stopped
+    uses Serial, Clock, tasks {
   claim if not (old @deck).allows(target) { fails and Serial.write never called }
   claim (fails OutsideDeck) == (old @stop is none and not (old @deck).allows(target))
   claim if fails OutsideDeck(refusal) {
@@ -129,7 +130,7 @@ pub fn Handler.move_to(edit self, target: Position) fails OutsideDeck | Stopped 
 }
 
 // Draws liquid where the tip is.
-pub fn Handler.aspirate(edit self, volume: Microliters) fails Stopped uses Serial, Clock {
+pub fn Handler.aspirate(edit self, volume: Microliters) fails Stopped uses Serial, Clock, tasks {
   claim before Link.transmit(_, command) { command == :aspirate(volume) }
   claim Serial.write.calls.size <= 1
   claim if succeeds { Serial.write called }
@@ -139,7 +140,7 @@ pub fn Handler.aspirate(edit self, volume: Microliters) fails Stopped uses Seria
 }
 
 // Releases liquid where the tip is.
-pub fn Handler.dispense(edit self, volume: Microliters) fails Stopped uses Serial, Clock {
+pub fn Handler.dispense(edit self, volume: Microliters) fails Stopped uses Serial, Clock, tasks {
   claim before Link.transmit(_, command) { command == :dispense(volume) }
   claim Serial.write.calls.size <= 1
   claim if succeeds { Serial.write called }
@@ -150,7 +151,7 @@ pub fn Handler.dispense(edit self, volume: Microliters) fails Stopped uses Seria
 
 // Takes the steps in order. Every target is checked before the first step, so that a mistake near
 // the end doesn't leave a plate half done.
-pub fn Handler.run(edit self, steps: [Step]) fails OutsideDeck | Stopped uses Serial, Clock {
+pub fn Handler.run(edit self, steps: [Step]) fails OutsideDeck | Stopped uses Serial, Clock, tasks {
   spec is_safe = every step in steps { is_allowed(old @deck, step) }
   claim if not is_safe { fails and Serial.write never called }
   claim (fails OutsideDeck) == (old @stop is none and not is_safe)
