@@ -1,8 +1,9 @@
 // Tests that a report tells the person at the bench whether liquid may have moved.
 
-import ../deck { at, bench }
+import ../deck { Microliters, at, bench }
 import ../liquid_handler { Serial }
 import ../protocol { Reply, Request }
+import ../report { Cause, Stopped }
 
 with liquid_handler
 
@@ -27,4 +28,21 @@ test "a dispense that ends in a hardware fault is reported as perhaps carried ou
 
   expect Serial.held == 50
   expect handler.stop is some(report) and "{report}".contains("may have been carried out")
+}
+
+// This goes by PROTOCOL.md, and takes any other cause, even one that's added later, as unknown.
+test "every report of a transfer says whether it was carried out, unless nothing can have moved" (
+  volume: Microliters,
+  cause: Cause,
+) {
+  report = Stopped { command: each(:aspirate(volume), :dispense(volume)), cause, last_seen: none }
+  was_acknowledged = cause is :off_target(_)
+  was_refused = cause is :rejected(:out_of_sequence | :pipette_full | :pipette_empty)
+
+  // Only the ending is looked at, since a provider's own words may say anything.
+  words = "{report}"
+  story = words.trim_suffix(" The arm's position is unknown.")
+  expect story.ends_with("The command was carried out anyway.") == was_acknowledged
+  expect story.ends_with("The command may have been carried out.")
+    == (not was_acknowledged and not was_refused)
 }
