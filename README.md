@@ -46,7 +46,7 @@ fn transfer() {
 
 A call fails in one of two ways, and both print as a sentence.
 - `OutsideDeck`: nothing was sent, and the run can go on.
-- `Stopped`: the arm was off target, no acknowledgement came, the handler rejected the command, the line failed or the task was canceled. Every later call fails with the same report. Nothing is retried, and there's no emergency stop. See to the handler, and then `connect` again.
+- `Stopped`: the arm was off target, no acknowledgement came, the handler rejected the command, the line failed or the task was canceled. Every later call fails with the same report. Nothing is retried, and there's no emergency stop. The report says whether liquid did move, or may have. See to the handler, and then `connect` again.
 
 Every command after connecting counts as a side effect, so by default `backoff.retry` won't repeat a script that has sent one. `backoff.retry_any_failure` would, and could dispense twice.
 

@@ -29,10 +29,20 @@ pub Stopped is Shown {
     why: LogLine = match @cause {
       :off_target(miss) => {
         distance = (miss.actual.along(miss.axis) - miss.target.along(miss.axis)).abs()
-        "the arm is {distance} mm from its target {miss.target} on {miss.axis}."
+        missed: LogLine = "the arm is {distance} mm from its target {miss.target} on {miss.axis}."
+
+        // A miss only shows in the acknowledgement, and by then the liquid has moved.
+        if @command is :aspirate(_) | :dispense(_) {
+          "{missed} The command was carried out anyway."
+        } else {
+          missed
+        }
       }
       :no_acknowledgement(timeout) => "no acknowledgement came within {timeout}. {unknown}"
-      :rejected(rejection) => "the handler rejected it: {rejection}."
+      :rejected(rejection) => match rejection {
+        :out_of_sequence | :pipette_full | :pipette_empty => "the handler rejected it: {rejection}."
+        :hardware_fault(_) => "the handler rejected it: {rejection}. {unknown}"
+      }
       :line_failed(reason) => "the serial line failed: {reason}. {unknown}"
       :canceled => "the task was canceled. {unknown}"
     }

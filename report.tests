@@ -48,7 +48,7 @@ test "each cause has its own words, with a warning only if the outcome is unknow
     ),
     (:rejected(:pipette_full), "the handler rejected it: the pipette can't hold that much."),
     (:rejected(:pipette_empty), "the handler rejected it: the pipette doesn't have that much."),
-    (:rejected(:hardware_fault(-17)), "the handler rejected it: hardware fault -17."),
+    (:rejected(:hardware_fault(-17)), "the handler rejected it: hardware fault -17. {warning}"),
     (:no_acknowledgement(1500ms), "no acknowledgement came within 1.5s. {warning}"),
     (:line_failed("unplugged"), "the serial line failed: unplugged. {warning}"),
     (:canceled, "the task was canceled. {warning}"),
