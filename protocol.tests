@@ -117,3 +117,12 @@ test "noise doesn't pile up in a reader" {
     expect reader.next() is none and reader.bytes.size < 100 + frame_size
   }
 }
+
+// A reader that copies what's waiting at each push runs out of time here.
+test "a long recording can be pushed a frame at a time, and read afterward" {
+  frame = Reply { sequence: 1, message: :position(at(1, 2, 3)) }.encode()
+  var reader = FrameReader.new(), found = 0
+  for _ in 0..300_000 { reader.push(frame) }
+  while reader.next() is not none { found += 1 }
+  expect found == 300_000
+}
