@@ -5,6 +5,7 @@ pub module
 
 must only panic explicitly
 
+import cost
 import crc
 import ./deck { Microliters, Millimeters, Position }
 import ./wire_format { has_fields, is_frame, is_reply_frame, is_request_frame }
@@ -153,6 +154,9 @@ pub fn FrameReader.new() -> FrameReader {
 
 pub fn FrameReader.push(edit self, chunk: [u8]) {
   claim @pending() == (old self).pending() + chunk
+
+  // The work is in proportion to the bytes that are added or dropped, however many are waiting.
+  claim cost.steps() <= 10 + chunk.size + (old @start - @start)
 
   self = FrameReader { bytes: concat([@bytes[@start..], chunk]) }
 }
