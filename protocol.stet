@@ -158,7 +158,9 @@ pub fn FrameReader.push(edit self, chunk: [u8]) {
   // The work is in proportion to the bytes that are added or dropped, however many are waiting.
   claim cost.steps() <= 10 + chunk.size + (old @start - @start)
 
-  self = FrameReader { bytes: concat([@bytes[@start..], chunk]) }
+  // Dropping the used bytes copies the rest, so it's put off until they're the greater part.
+  if @start > @bytes.size / 2 { self = FrameReader { bytes: copy @bytes[@start..] } }
+  @bytes.extend(chunk)
 }
 
 // Returns the next undamaged frame, or none until more bytes are pushed.
