@@ -47,7 +47,7 @@ pub OutsideDeck is Shown {
 claim never uses Serial.write except [Link.transmit]
 claim never uses Link.transmit except [Arm.connect, Arm.send]
 
-// Nor can it swallow a reply, or get past a stopped run by quietly starting another.
+// Nor can it swallow a reply, or start a session other than by `connect`.
 claim never uses Serial.read except [Link.await_acknowledgement]
 claim never uses Link.await_acknowledgement except [Arm.connect, Sent.confirm]
 claim never uses Arm.connect except [connect]
@@ -69,6 +69,9 @@ pub unique type Handler {
       @stop == old @stop and Serial.write never called and Link.transmit never called
     }
   }
+
+  // No method gets past a stop by quietly starting another run.
+  claim every pub method { Arm.connect never called }
 
   // The safety rules hold within each call, including that of a method that's added later.
   claim every pub method {
@@ -96,6 +99,10 @@ pub unique type Handler {
 pub fn connect(deck: Deck, timeout: Duration = 30s) -> Handler fails Stopped
     uses Serial, Clock, Random {
   claim before Arm.connect(_, limit) { limit == timeout }
+
+  // The hello is tried once, and connecting fails only with that attempt's report.
+  claim Arm.connect.calls.size == 1
+  claim if fails Stopped(report) { Arm.connect failed report }
   claim if succeeds {
     result.deck == deck and result.steps_done == 0 and result.stop is none
   }
