@@ -85,8 +85,8 @@ These hold within one run, for any script and whatever the line answers.
 - A target outside the deck limits is refused before anything is sent, even if it's the last of a list. No other target is refused as outside, and no command has a coordinate outside the limits. The refusal gives the first such target, its first axis that's outside, and that axis's limits.
 
 **Steps**
-- A call sends its steps once each and in order, and nothing else. A move is up, across and down, or just Z if X and Y stay the same. An aspiration or a dispense is one frame, with the volume that you gave.
-- When a call succeeds, all of its steps were sent and acknowledged. Whether or not it succeeds, `steps_done` grows by the number that were.
+- A call sends its steps once each and in order, and nothing else. A move is Z to the travel height, across, and Z to the target, or just the last if X and Y stay the same. An aspiration or a dispense is one frame, with the volume that you gave.
+- When a call succeeds, all of its steps were sent and acknowledged within tolerance. Whether or not it succeeds, `steps_done` grows by the number that were. So the step that stopped a run isn't counted, even if it moved liquid.
 - A run stops only if the line fails, the task is canceled, or a command is rejected, times out or ends off target. It then sends nothing more, and every call fails with the same report. That has the command and the cause, and for a miss, the axis, the target and the acknowledged position.
 
 **Replies**
@@ -100,6 +100,9 @@ These hold within one run, for any script and whatever the line answers.
 
 ## Where the proofs stop
 - They're about the bytes that the package writes and reads. They can't stop a program from using `Serial` itself, or a handler from misreporting its position.
+- They go by the last acknowledgement. An arm that's knocked while idle takes its next command, even a dispense, before the run stops.
+- They start afresh at each `connect`, which accepts the arm wherever it is, even outside the deck. So begin a script with `move_to`.
+- They don't cover when the handler acts. If the line lost the end of a command, connecting again can, rarely, complete it and set it off. So after a timeout or a line failure, restart the handler before you connect.
 - They judge frames by [wire_format.stet](wire_format.stet), a transcription of PROTOCOL.md, and take the checksum from Stet's CRC-32.
 - They don't say that a call ever returns. That relies on the clock, and on the time limits of `Serial`'s operations.
 
