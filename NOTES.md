@@ -1,6 +1,12 @@
 # Notes
 
 ## Open questions
+- **May the protocol change, so that a command that was cut short can't be set off later?** If the line loses just a frame's last byte, the run stops, and the handler keeps the other 21. For one frame in 256, such as dispensing 50 µL as number 61, the missing byte is 0xA5. The next hello's marker then completes it, so the handler moves or dispenses, perhaps with someone's hands in the deck, and `connect` times out. Whatever byte the host sent first would complete some frame, so the cure is in the handler: it could drop an unfinished frame after a silence, or frames could gain an end byte. For now, README.md says to restart the handler first.
+- **Should the arm's position be checked just before liquid moves?** An arm that's knocked 9 mm while idle dispenses into the next well, and only then does the run stop. That meets the spec, which goes by the last acknowledgement. A check would cost another command for each transfer.
+- **Should a run refuse to move liquid before its first move?** It doesn't, so a script that reconnects after a miss can dispense at the missed position, and one that finds the arm outside the deck can aspirate there.
+- **What should happen to an arm that's parked above the deck's top?** On a deck 120 mm high, an arm found at (-50, 0, 150) is lowered to 120 where it stands, before it travels. Nothing says that's clear, since it's outside the deck. The package could refuse to start there, or travel at that height.
+- **Should a second program be kept off the line?** The demo's provider doesn't lock the device. So a second program's hello stops the first run partway, and the second goes on with whatever the pipette holds.
+- **Should a position report that shows the arm traveling low stop the run?** Only acknowledgements are judged, so the run goes on if the arm ends up where it should.
 - **Should a lost acknowledgement be retried?** The spec lets a command go out only after the previous move was acknowledged, and a repeat or a position query would be such a command. So nothing is ever sent again: the run stops, and the report says that the command may have been carried out.
 - **Should a stopped run send an emergency stop or lift the arm?** For the same reason it sends nothing. A move that's already under way may still finish.
 
@@ -9,7 +15,7 @@
 2. Nothing is done from the wrong place. A command is sent only after the previous move's acknowledged position is within tolerance of its target on every axis.
 3. A target outside the deck limits is refused before anything is sent.
 4. The handler is told what the script meant. Encoding a command into a frame and decoding the frame gives the same command.
-5. Once something goes wrong, the run stops with a report and sends nothing more, so no liquid is drawn or dispensed twice.
+5. Once something goes wrong, the run stops with a report and sends nothing more, so no liquid is drawn or dispensed twice. The report says if liquid did move, or may have.
 6. A damaged, stale or missing reply is never taken for an acknowledgement. Nor is one that follows a rejection.
 7. No step is skipped, repeated or taken out of order, even one that changes nothing. A call that succeeds has had every step confirmed.
 8. Nothing that the handler sends can keep a command waiting past its timeout.
@@ -19,9 +25,10 @@
 - A deck needs `min.z <= safe_z` and `safe_z + tolerance <= max.z`.
 - The arm retracts to the safe height plus the tolerance, so that stopping slightly short still leaves it safe. If it's already higher it keeps its height, up to the deck's limit.
 - A Z command precedes every travel, even if the arm was last seen high enough.
-- The position found on connecting counts as the first target, even if it's outside the deck. The first move to another X or Y lifts the arm where it stands and brings it in.
+- The position found on connecting counts as the first target, even if it's outside the deck. The first move to another X or Y takes the arm to the travel height where it stands, and brings it in.
 - An axis that a command doesn't move is compared with where it was last told to be, so drift is caught once it adds up. Aspirations and dispenses are checked in the same way. An arm that's knocked while idle is only noticed at its next acknowledgement.
-- Connecting is allowed after a run has stopped. It sends only a hello, which moves nothing, and it ends any earlier run on that handler.
+- Connecting is allowed after a run has stopped. It sends only a hello, which moves nothing (but see the first question), and it ends any earlier run on that handler.
 - A position report never counts as an acknowledgement. A timeout is counted from just after the command's write, which may itself take 5 s, and may be noticed up to 100 ms late.
+- If the caller's own deadline passes during a write, the report blames the line, and not a cancel.
 - A refusal or a miss names the first axis that's at fault, in the order X, Y, Z.
 - The package doesn't track how much the pipette holds. The handler rejects too large a volume, and that stops the run.
