@@ -5,7 +5,6 @@ pub module
 
 must only panic explicitly
 
-import cost
 import crc
 import ./deck { Microliters, Millimeters, Position }
 import ./wire_format { has_fields, is_frame, is_reply_frame, is_request_frame }
@@ -154,9 +153,6 @@ pub fn FrameReader.new() -> FrameReader {
 
 pub fn FrameReader.push(edit self, chunk: [u8]) {
   claim @pending() == (old self).pending() + chunk
-
-  // The work is in proportion to the bytes that are added or dropped, however many are waiting.
-  claim cost.steps() <= 10 + chunk.size + (old @start - @start)
 
   // Dropping the used bytes copies the rest, so it's put off until they're the greater part.
   if @start > @bytes.size / 2 { self = FrameReader { bytes: copy @bytes[@start..] } }

@@ -118,11 +118,17 @@ test "noise doesn't pile up in a reader" {
   }
 }
 
-// A reader that copies what's waiting at each push runs out of time here.
-test "a long recording can be pushed a frame at a time, and read afterward" {
+// A reader that copies what's waiting, at each push or each read, runs out of time here.
+test "a long recording is read quickly, however far the reading lags behind the pushes" {
+  frame_count = 400_000
+  pushes_per_read = each(2, 100, frame_count)
   frame = Reply { sequence: 1, message: :position(at(1, 2, 3)) }.encode()
   var reader = FrameReader.new(), found = 0
-  for _ in 0..300_000 { reader.push(frame) }
+  for pushed in 1..=frame_count {
+    reader.push(frame)
+    if pushed % pushes_per_read == 0 and reader.next() is not none { found += 1 }
+  }
+
   while reader.next() is not none { found += 1 }
-  expect found == 300_000
+  expect found == frame_count
 }
