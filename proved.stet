@@ -1,10 +1,12 @@
-// States the safety rules for a whole run, in terms of what's sent and what's acknowledged. This
-// file is only here for its proofs, and importers can't see it.
+// States the safety rules for a whole run, in terms of what's sent and what's acknowledged, and
+// what a handler makes of the hello that starts one. This file is only here for its proofs, and
+// importers can't see it.
 
 import ./arm { Arm, is_within_limits }
 import ./deck { Deck, Microliters, Position }
 import ./link { Link, is_idle }
 import ./liquid_handler { Step }
+import ./protocol { FrameReader, Request, frame_size }
 
 pub type Call = move_to(Position) | aspirate(Microliters) | dispense(Microliters) | run(List<Step>)
 
@@ -57,4 +59,32 @@ pub fn any_script(deck: Deck, timeout: Duration, calls: [Call]) {
       :run(steps) => handler.run(steps) catch _ {}
     }
   }
+}
+
+// Stands for a handler that gets a hello after anything at all, such as a command that was cut
+// short. Returns the first command that it then finds.
+pub fn hello_after(leftovers: [u8], sequence: u32) -> Request? {
+  claim result == Request { sequence, command: :hello }
+
+  first_command(leftovers, Request { sequence, command: :hello }.encode())
+}
+
+// The same for any one byte of a hello, since the line may lose some of those too. The bytes that
+// came before it are among the leftovers.
+pub fn hello_byte_after(leftovers: [u8], sequence: u32, at: Int) -> Request? {
+  require 0 <= at < frame_size
+
+  claim if result is some(request) { request.command == :hello }
+
+  first_command(leftovers, [Request { sequence, command: :hello }.encode()[at]])
+}
+
+// The handler has dealt with the whole frames among the leftovers by the time that more arrives.
+fn first_command(leftovers: [u8], arrived: [u8]) -> Request? {
+  var inbox = FrameReader.new()
+  inbox.push(leftovers)
+  while inbox.next() is not none {}
+
+  inbox.push(arrived)
+  Request.decode(try inbox.next())
 }
