@@ -1,7 +1,6 @@
 # Notes
 
 ## Open questions
-- **May the protocol change, so that a command that was cut short can't be set off later?** If the line loses just a frame's last byte, the run stops, and the handler keeps the other 21. For one frame in 256, such as dispensing 50 µL as number 61, the missing byte is 0xA5. The next hello's marker then completes it, so the handler moves or dispenses, perhaps with someone's hands in the deck, and `connect` times out. Whatever byte the host sent first would complete some frame, so the cure is in the handler: it could drop an unfinished frame after a silence, or frames could gain an end byte. For now, README.md says to restart the handler first.
 - **Should the arm's position be checked just before liquid moves?** An arm that's knocked 9 mm while idle dispenses into the next well, and only then does the run stop. That meets the spec, which goes by the last acknowledgement. A check would cost another command for each transfer.
 - **Should a run refuse to move liquid before its first move?** It doesn't, so a script that reconnects after a miss can dispense at the missed position, and one that finds the arm outside the deck can aspirate there.
 - **What should happen to an arm that's parked above the deck's top?** On a deck 120 mm high, an arm found at (-50, 0, 150) is lowered to 120 where it stands, before it travels. Nothing says that's clear, since it's outside the deck. The package could refuse to start there, or travel at that height.
@@ -19,6 +18,7 @@
 6. A damaged, stale or missing reply is never taken for an acknowledgement. Nor is one that follows a rejection.
 7. No step is skipped, repeated or taken out of order, even one that changes nothing. A call that succeeds has had every step confirmed.
 8. Nothing that the handler sends can keep a command waiting past its timeout.
+9. Connecting never moves the arm or any liquid, whatever an earlier run left on the line. A command whose end was lost is never carried out, and doesn't keep the next hello from being heard.
 
 ## Other rules
 - The deck limits and the tolerance include their ends. One tolerance applies to each axis separately.
@@ -27,7 +27,7 @@
 - A Z command precedes every travel, even if the arm was last seen high enough.
 - The position found on connecting counts as the first target, even if it's outside the deck. The first move to another X or Y takes the arm to the travel height where it stands, and brings it in.
 - An axis that a command doesn't move is compared with where it was last told to be, so drift is caught once it adds up. Aspirations and dispenses are checked in the same way. An arm that's knocked while idle is only noticed at its next acknowledgement.
-- Connecting is allowed after a run has stopped. It sends only a hello, which moves nothing (but see the first question), and it ends any earlier run on that handler.
+- Connecting is allowed after a run has stopped. It sends only a hello, and it ends any earlier run on that handler.
 - A position report never counts as an acknowledgement. A timeout is counted from just after the command's write, which may itself take 5 s, and may be noticed up to 100 ms late.
 - If the caller's own deadline passes during a write, the report blames the line, and not a cancel.
 - A refusal or a miss names the first axis that's at fault, in the order X, Y, Z.

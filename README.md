@@ -46,7 +46,7 @@ fn transfer() {
 
 A call fails in one of two ways, and both print as a sentence.
 - `OutsideDeck`: nothing was sent, and the run can go on.
-- `Stopped`: the arm was off target, no acknowledgement came, the handler rejected the command, the line failed or the task was canceled. Every later call fails with the same report. Nothing is retried, and there's no emergency stop. The report says whether liquid did move, or may have. See to the handler, and then `connect` again.
+- `Stopped`: the arm was off target, no acknowledgement came, the handler rejected the command, the line failed or the task was canceled. Every later call fails with the same report. Nothing is retried, and there's no emergency stop. The report says whether liquid did move, or may have. See to the handler, and then `connect` again. That needs no restart, even if the line lost the end of a command.
 
 Every command after connecting counts as a side effect, so by default `backoff.retry` won't repeat a script that has sent one. `backoff.retry_any_failure` would, and could dispense twice.
 
@@ -97,12 +97,14 @@ These hold within one run, for any script and whatever the line answers.
 **Frames**
 - Commands and replies are encoded byte for byte as PROTOCOL.md says, and no other bytes decode as one. So encoding and decoding gives the same command or reply.
 - The frame reader returns the first whole frame in the bytes that it's been given, however they were split up and whatever noise comes before it.
+- Connecting can't set off a command that was cut short. Whatever bytes a handler was left holding, the next command that it finds is the hello. If the line loses some of the hello too, none of its bytes can complete any command but a hello.
 
 ## Where the proofs stop
 - They're about the bytes that the package writes and reads. They can't stop a program from using `Serial` itself, or a handler from misreporting its position.
 - They go by the last acknowledgement. An arm that's knocked while idle takes its next command, even a dispense, before the run stops.
 - They start afresh at each `connect`, which accepts the arm wherever it is, even outside the deck. So begin a script with `move_to`.
-- They don't cover when the handler acts. If the line lost the end of a command, connecting again can, rarely, complete it and set it off. So after a timeout or a line failure, restart the handler before you connect.
+- They don't cover when the handler acts. A command that reached it whole may still be under way when you connect again.
+- What a handler makes of a hello is proved of this package's frame reader, which the simulated handler uses. Real firmware has to keep to PROTOCOL.md.
 - They judge frames by [wire_format.stet](wire_format.stet), a transcription of PROTOCOL.md, and take the checksum from Stet's CRC-32.
 - They don't say that a call ever returns. That relies on the clock, and on the time limits of `Serial`'s operations.
 

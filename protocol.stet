@@ -56,9 +56,11 @@ pub Rejection is Shown {
 // What the handler says about the command that has this sequence number.
 pub data Reply { sequence: u32, message: Message }
 
-pub const frame_size = 22
+pub const frame_size = 28
 const start_marker: u8 = 0xa5
-const checksum_at = 18
+const word_size = 5
+const checksum_at = 22
+const end_at = 27
 
 pub type Frame = [u8; frame_size]
 
@@ -210,17 +212,38 @@ fn pack(contents: Contents) -> Frame {
   frame[0] = start_marker
   frame[1] = contents.kind
   put_word(edit frame, 2, contents.sequence)
-  put_word(edit frame, 6, u32.wrap(a))
-  put_word(edit frame, 10, u32.wrap(b))
-  put_word(edit frame, 14, u32.wrap(c))
+  put_word(edit frame, 7, u32.wrap(a))
+  put_word(edit frame, 12, u32.wrap(b))
+  put_word(edit frame, 17, u32.wrap(c))
   put_word(edit frame, checksum_at, crc.crc32(0, frame[..checksum_at]))
+  frame[end_at] = end_marker(contents.kind)
   frame
 }
 
-fn put_word(edit frame: Frame, at: Int, word: u32) {
-  require 0 <= at <= frame_size - 4
+// A hello is what follows a command that was cut short, so it mustn't hold that command's end.
+fn end_marker(kind: u8) -> u8 {
+  if kind == 'H' { 0x96 } else { 0xc3 }
+}
 
-  for offset, byte in word.be_bytes() { frame[at + offset] = byte }
+// A byte takes only seven bits of the word, so that no number can look like a marker.
+fn put_word(edit frame: Frame, at: Int, word: u32) {
+  require 0 <= at <= frame_size - word_size
+
+  for offset, shift in [28, 21, 14, 7, 0] { frame[at + offset] = u8((word >> shift) & 0x7f) }
+}
+
+// Returns none unless the bytes are ones that `put_word` could have written.
+fn word_at(bytes: [u8], at: Int) -> u32? {
+  require 0 <= at <= bytes.size - word_size
+
+  var word = 0
+  for offset in 0..word_size {
+    byte = bytes[at + offset]
+    if byte > 0x7f { return none }
+    word = word * 0x80 + byte
+  }
+
+  u32.of(word)
 }
 
 fn unpack(bytes: [u8]) -> Contents? {
@@ -231,8 +254,10 @@ fn unpack(bytes: [u8]) -> Contents? {
   }
 
   if bytes.size != frame_size or bytes[0] != start_marker { return none }
-  if bytes.be32(checksum_at) != crc.crc32(0, bytes[..checksum_at]) { return none }
+  if bytes[end_at] != end_marker(bytes[1]) { return none }
+  if word_at(bytes, checksum_at) != crc.crc32(0, bytes[..checksum_at]) { return none }
 
-  fields = (i32.wrap(try bytes.be32(6)), i32.wrap(try bytes.be32(10)), i32.wrap(try bytes.be32(14)))
-  Contents { kind: bytes[1], sequence: try bytes.be32(2), fields }
+  (a, b, c) = (try word_at(bytes, 7), try word_at(bytes, 12), try word_at(bytes, 17))
+  fields = (i32.wrap(a), i32.wrap(b), i32.wrap(c))
+  Contents { kind: bytes[1], sequence: try word_at(bytes, 2), fields }
 }

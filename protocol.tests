@@ -3,29 +3,41 @@ import ./deck { at }
 
 fn from_hex(text: Str) -> List<u8> { codec.from_hex(text) else panic("the sample is hex") }
 
-// These frames were made from PROTOCOL.md with Python's struct and zlib.
+// These frames were made from PROTOCOL.md in Python, with zlib's checksum.
 test "each command has the frame that the protocol describes" {
   (request, hex): (Request, Str) = each(
-    (Request { sequence: 1, command: :hello }, "a54800000001000000000000000000000000160c03f4"),
+    (
+      Request { sequence: 1, command: :hello },
+      "a5480000000001000000000000000000000000000000055d25003a96",
+    ),
     (
       Request { sequence: 2, command: :move_z(80.1) },
-      "a55a00000002000138e40000000000000000b5dbab6b",
+      "a55a000000000200000471640000000000000000000004106a4b6ec3",
     ),
     (
       Request { sequence: 0xffff_fffe, command: :move_xy(14.38, -0.001) },
-      "a558fffffffe0000382cffffffff000000009725bdce",
+      "a5580f7f7f7f7e000000702c0f7f7f7f7f000000000007465d362dc3",
     ),
     (
       Request { sequence: 4, command: :aspirate(50) },
-      "a541000000040000c35000000000000000008b4fc0ee",
+      "a54100000000040000030650000000000000000000000b0c44074ec3",
     ),
     (
       Request { sequence: 5, command: :dispense(0.5) },
-      "a54400000005000001f400000000000000006775f89b",
+      "a5440000000005000000037400000000000000000000080f5b6571c3",
     ),
   )
   expect codec.hex(request.encode()) == hex
   expect Request.decode(from_hex(hex)) == request
+}
+
+// A number that's written in another way is damage, even under a checksum that matches.
+test "a frame is refused if a number's byte has a bit that it doesn't use" {
+  var frame = Request { sequence: 0, command: :move_xy(0, 0) }.encode()
+  (offset, bit): (Int, u8) = each((0, 0x10), (0, 0x80), (1, 0x80), (4, 0x80))
+  frame[each(2, 7, 12, 17) + offset] |= bit
+  put_word(edit frame, checksum_at, crc.crc32(0, frame[..checksum_at]))
+  expect Request.decode(frame) is none
 }
 
 test "a frame with any one byte changed is refused" (request: Request, flipped: u8) {
@@ -51,12 +63,20 @@ test "a sound frame that isn't a command is refused" {
 
 test "each reply has the frame that the protocol describes" {
   (sequence, message, hex): (u32, Message, Str) = each(
-    (2, :acknowledged(at(14.38, -0.001, 80.1)), "a56b000000020000382cffffffff000138e4e2f96504"),
-    (2, :position(at(1, 2, 3)), "a57000000002000003e8000007d000000bb8ac43be47"),
-    (4, :rejected(:out_of_sequence), "a572000000040000000100000000000000001786d07a"),
-    (4, :rejected(:pipette_full), "a572000000040000000200000000000000002e0becbf"),
-    (4, :rejected(:pipette_empty), "a572000000040000000300000000000000003970f8fc"),
-    (4, :rejected(:hardware_fault(-17)), "a5720000000400000004ffffffef00000000a72c2221"),
+    (
+      2,
+      :acknowledged(at(14.38, -0.001, 80.1)),
+      "a56b0000000002000000702c0f7f7f7f7f0000047164003571025ec3",
+    ),
+    (2, :position(at(1, 2, 3)), "a570000000000200000007680000000f5000000017380c135c206ec3"),
+    (4, :rejected(:out_of_sequence), "a57200000000040000000001000000000000000000000f6b117b53c3"),
+    (4, :rejected(:pipette_full), "a57200000000040000000002000000000000000000000624183752c3"),
+    (4, :rejected(:pipette_empty), "a57200000000040000000003000000000000000000000a28230812c3"),
+    (
+      4,
+      :rejected(:hardware_fault(-17)),
+      "a572000000000400000000040f7f7f7f6f00000000000c26403069c3",
+    ),
   )
   reply = Reply { sequence, message }
   expect codec.hex(reply.encode()) == hex
@@ -104,10 +124,12 @@ test "frames are found among noise, however the stream is split" (
 }
 
 test "a frame that was cut short doesn't hide the next one" {
-  cut = Reply { sequence: 1, message: :position(at(1, 2, 3)) }
-  whole = Reply { sequence: 1, message: :acknowledged(at(4, 5, 6)) }
-  stream = concat([cut.encode()[..each(0..frame_size)], whole.encode()])
-  expect replies_in(stream, each(1, 100)) == [whole]
+  (kept, chunk_size) = (each(0..frame_size), each(1, 100))
+  for sequence in 0..u32(1000) {
+    cut = Reply { sequence, message: :position(at(1, 2, 3)) }
+    whole = Reply { sequence, message: :acknowledged(at(4, 5, 6)) }
+    expect replies_in(concat([cut.encode()[..kept], whole.encode()]), chunk_size) == [whole]
+  }
 }
 
 test "noise doesn't pile up in a reader" {

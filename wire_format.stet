@@ -28,28 +28,50 @@ pub spec fn is_reply_frame(bytes: [u8], reply: Reply) -> Bool {
   }
 }
 
-// The bytes have a frame's size and marker, and a checksum that matches.
+// The bytes have a frame's size, marker, numbers and end, and a checksum that matches.
 pub spec fn is_frame(bytes: [u8]) -> Bool {
-  bytes.size == 22 and bytes[0] == 0xa5 and unsigned_at(bytes, 18) == crc.crc32(0, bytes[..18])
+  bytes.size == 28
+    and bytes[0] == 0xa5
+    and is_number_at(bytes, 2)
+    and is_number_at(bytes, 7)
+    and is_number_at(bytes, 12)
+    and is_number_at(bytes, 17)
+    and is_number_at(bytes, 22)
+    and unsigned_at(bytes, 22) == crc.crc32(0, bytes[..22])
+    and bytes[27] == if bytes[1] == 'H' { 0x96 } else { 0xc3 }
 }
 
 pub spec fn has_fields(bytes: [u8], kind: u8, sequence: Int, a: Int, b: Int, c: Int) -> Bool {
   is_frame(bytes)
     and bytes[1] == kind
     and unsigned_at(bytes, 2) == sequence
-    and signed_at(bytes, 6) == a
-    and signed_at(bytes, 10) == b
-    and signed_at(bytes, 14) == c
+    and signed_at(bytes, 7) == a
+    and signed_at(bytes, 12) == b
+    and signed_at(bytes, 17) == c
+}
+
+spec fn is_number_at(bytes: [u8], at: Int) -> Bool {
+  require 0 <= at <= bytes.size - 5
+
+  bytes[at] < 0x10
+    and bytes[at + 1] < 0x80
+    and bytes[at + 2] < 0x80
+    and bytes[at + 3] < 0x80
+    and bytes[at + 4] < 0x80
 }
 
 spec fn unsigned_at(bytes: [u8], at: Int) -> Int {
-  require 0 <= at <= bytes.size - 4
+  require 0 <= at <= bytes.size - 5
 
-  0x100_0000 * bytes[at] + 0x1_0000 * bytes[at + 1] + 0x100 * bytes[at + 2] + bytes[at + 3]
+  0x1000_0000 * bytes[at]
+    + 0x20_0000 * bytes[at + 1]
+    + 0x4000 * bytes[at + 2]
+    + 0x80 * bytes[at + 3]
+    + bytes[at + 4]
 }
 
 spec fn signed_at(bytes: [u8], at: Int) -> Int {
-  require 0 <= at <= bytes.size - 4
+  require 0 <= at <= bytes.size - 5
 
   word = unsigned_at(bytes, at)
   if word < 0x8000_0000 { word } else { word - 0x1_0000_0000 }

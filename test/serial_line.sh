@@ -34,3 +34,9 @@ test "$(last_action)" = 'handler: aspirate 600 at 20 40 10'
 
 run_demo 1 --unplug 3
 grep -qF 'move X and Y to (20.000, 40.000), because the serial line failed' "$work/report"
+
+# The first dispense loses its last byte, and a new program connects straight afterward.
+python3 "$stand_in" --cut 9 -- sh -c '! "$0" "$1" && "$0" "$1"' "$PROGRAM" > "$work/output" 2>&1
+grep -qF 'dispense 50.000 µL, because no acknowledgement came within 5s.' "$work/output"
+test "$(grep '^handler:' "$work/output" | sed -n 9p)" = 'handler: hello at 114.38 61.24 8'
+test "$(grep -c '^handler: dispense 50 at' "$work/output")" = 12

@@ -29,7 +29,6 @@ fn connect_as(sequence: u32) -> Handler {
 const source = at(20, 40, 10)
 const fill: List<Step> = [:move_to(source), :aspirate(100)]
 
-// This frame's checksum ends in the marker's value.
 test "connecting doesn't set off dispense number 61, whose last byte was lost" {
   var handler = connect_as(56)
   handler.run(fill)

@@ -7,27 +7,40 @@ the arm does. It was written from PROTOCOL.md, and shares no code with the packa
 import argparse
 import os
 import select
-import struct
 import subprocess
 import sys
 import time
 import zlib
 
-BODY = struct.Struct(">BcIiii")
-FRAME_SIZE = BODY.size + 4
-MARKER = 0xA5
+FRAME_SIZE = 28
+MARKER = b"\xa5"
+HELLO_END = b"\x96"
+END = b"\xc3"
 OUT_OF_SEQUENCE = 1
 
 
+def number(value):
+    return bytes((value % 2**32 >> shift) & 0x7F for shift in (28, 21, 14, 7, 0))
+
+
+def unsigned_at(data, at):
+    return sum(byte * 128**place for place, byte in enumerate(reversed(data[at : at + 5])))
+
+
+def signed_at(data, at):
+    return (unsigned_at(data, at) + 2**31) % 2**32 - 2**31
+
+
 def frame(kind, sequence, a=0, b=0, c=0):
-    body = BODY.pack(MARKER, kind, sequence, a, b, c)
-    return body + zlib.crc32(body).to_bytes(4, "big")
+    body = MARKER + kind + b"".join(map(number, (sequence, a, b, c)))
+    return body + number(zlib.crc32(body)) + (HELLO_END if kind == b"H" else END)
 
 
 def take_commands(pending):
     """Removes each whole frame from `pending`, and yields its kind, number and fields."""
     while len(pending) >= FRAME_SIZE:
-        _, kind, sequence, a, b, c = BODY.unpack_from(pending)
+        kind, sequence = bytes(pending[1:2]), unsigned_at(pending, 2)
+        a, b, c = (signed_at(pending, at) for at in (7, 12, 17))
         if pending.startswith(frame(kind, sequence, a, b, c)):
             del pending[:FRAME_SIZE]
             yield kind, sequence, a, b
@@ -75,16 +88,21 @@ def main():
     parser.add_argument("--lag", type=float, default=0, help="seconds that each command takes")
     parser.add_argument("--drift", type=int, default=0, help="micrometers added to X by each travel")
     parser.add_argument("--drop", type=int, help="the command, from 1, to leave unacknowledged")
+    parser.add_argument("--cut", type=int, help="the command, from 1, whose last byte is lost")
     parser.add_argument("--unplug", type=int, help="the command, from 1, at which to hang up")
     parser.add_argument("command", nargs="+")
     options = parser.parse_args()
 
     line, terminal = os.openpty()
     host = subprocess.Popen(options.command + [os.ttyname(terminal)])
-    handler, pending = Handler(options), bytearray()
+    handler, pending, byte_count = Handler(options), bytearray(), 0
+    lost_byte = options.cut and options.cut * FRAME_SIZE
     while host.poll() is None:
         if select.select([line], [], [], 0.05)[0]:
-            pending += os.read(line, 4096)
+            for byte in os.read(line, 4096):
+                byte_count += 1
+                if byte_count != lost_byte:
+                    pending.append(byte)
             for command in take_commands(pending):
                 replies = handler.answer(*command)
                 if handler.count == options.unplug:
