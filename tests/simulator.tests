@@ -115,6 +115,14 @@ test "a restart loses the replies that were still to come" {
   expect listen(1) == []
 }
 
+test "a restart loses a hello that lacked only its last byte" {
+  frame = Request { sequence: 1, command: :hello }.encode()
+  expect Serial.write(frame[..frame.size - 1]) is :written
+  Serial.restart()
+  expect Serial.write(frame[frame.size - 1..]) is :written
+  expect Serial.commands == []
+}
+
 test "injected bytes aren't held back by the lag" {
   Serial.lag = 5s
   Serial.inject("noise")
