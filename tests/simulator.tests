@@ -123,6 +123,18 @@ test "a restart loses a hello that lacked only its last byte" {
   expect Serial.commands == []
 }
 
+test "a restarted handler hears only the commands that come whole afterward" (
+  split: Request,
+  whole: Request,
+) {
+  frame = split.encode()
+  restart_at = each(1..frame.size)
+  expect Serial.write(frame[..restart_at]) is :written
+  Serial.restart()
+  expect Serial.write(concat([frame[restart_at..], whole.encode()])) is :written
+  expect Serial.commands == [whole.command]
+}
+
 test "injected bytes aren't held back by the lag" {
   Serial.lag = 5s
   Serial.inject("noise")
