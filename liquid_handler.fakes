@@ -60,9 +60,11 @@ pub fn SimulatedHandler.drop_acknowledgement(edit self, after: Size = 0) {
   @unacknowledged.add(@commands.size + after)
 }
 
-// Cycles the power. The arm stays where it is, but the handler forgets its session.
+// Cycles the power. The arm stays where it is, but the handler forgets its session, and any frame
+// that it had begun to receive.
 pub fn SimulatedHandler.restart(edit self) {
   @next_sequence = none
+  @inbox = FrameReader.new()
   @outbox = Deque()
 }
 
