@@ -39,6 +39,11 @@ pub fn any_script(deck: Deck, timeout: Duration, calls: [Call]) {
     }
   }
 
+  // Liquid moves only where the script's latest move asked for, and only once that has succeeded.
+  claim before Link.transmit(_, command) {
+    if command is :aspirate(_) | :dispense(_) { is_at_destination(deck) }
+  }
+
   // The arm is never told to go outside the deck.
   claim before Link.transmit(_, command) { is_within_limits(deck, command) }
 
@@ -59,6 +64,12 @@ pub fn any_script(deck: Deck, timeout: Duration, calls: [Call]) {
       :run(steps) => handler.run(steps) catch _ {}
     }
   }
+}
+
+spec fn is_at_destination(deck: Deck) -> Bool {
+  last liquid_handler.travel(_, destination) returned _
+    and last Link.await_acknowledgement returned actual
+    and deck.is_on_target(destination, actual)
 }
 
 // Stands for a handler that gets a hello after anything at all, such as a command that was cut
