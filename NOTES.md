@@ -2,7 +2,6 @@
 
 ## Open questions
 - **Should the arm's position be checked just before liquid moves?** An arm that's knocked 9 mm while idle dispenses into the next well, and only then does the run stop. That meets the spec, which goes by the last acknowledgement. A check would cost another command for each transfer.
-- **Should a run refuse to move liquid before its first move?** It doesn't, so a script that reconnects after a miss can dispense at the missed position, and one that finds the arm outside the deck can aspirate there.
 - **What should happen to an arm that's parked above the deck's top?** On a deck 120 mm high, an arm found at (-50, 0, 150) is lowered to 120 where it stands, before it travels. Nothing says that's clear, since it's outside the deck. The package could refuse to start there, or travel at that height.
 - **Should a second program be kept off the line?** The demo's provider doesn't lock the device. So a second program's hello stops the first run partway, and the second goes on with whatever the pipette holds.
 - **Should a position report that shows the arm traveling low stop the run?** Only acknowledgements are judged, so the run goes on if the arm ends up where it should.
@@ -19,6 +18,7 @@
 7. No step is skipped, repeated or taken out of order, even one that changes nothing. A call that succeeds has had every step confirmed.
 8. Nothing that the handler sends can keep a command waiting past its timeout.
 9. Connecting never moves the arm or any liquid, whatever an earlier run left on the line. A command whose end was lost is never carried out, and doesn't keep the next hello from being heard.
+10. Liquid moves only at a position that this run's script asked for, going by the last acknowledgement.
 
 ## Other rules
 - The deck limits and the tolerance include their ends. One tolerance applies to each axis separately.
@@ -30,5 +30,6 @@
 - Connecting is allowed after a run has stopped. It sends only a hello, and it ends any earlier run on that handler.
 - A position report never counts as an acknowledgement. A timeout is counted from just after the command's write, which may itself take 5 s, and may be noticed up to 100 ms late.
 - If the caller's own deadline passes during a write, the report blames the line, and not a cancel.
+- A stopped run's report comes before any refusal, and a target outside the deck comes before liquid that's too early. A move to where the arm already is counts as the run's first move.
 - A refusal or a miss names the first axis that's at fault, in the order X, Y, Z.
 - The package doesn't track how much the pipette holds. The handler rejects too large a volume, and that stops the run.

@@ -43,6 +43,16 @@ pub OutsideDeck is Shown {
   }
 }
 
+// An aspiration or a dispense was refused, because this run hasn't yet had a move confirmed.
+// Nothing was sent, and the handler can still be used.
+pub data NoMoveYet {}
+
+pub NoMoveYet is Shown {
+  fn text(self) -> LogLine {
+    "This run hasn't moved the arm yet, so move to a position first, and then aspirate or dispense."
+  }
+}
+
 // Whatever is added later, it can reach the line only by way of an Arm's checks.
 claim never uses Serial.write except [Link.transmit]
 claim never uses Link.transmit except [Arm.connect, Arm.send]
@@ -64,6 +74,7 @@ pub unique type Handler {
 }
   claim (@arm is none) == (@stop is not none)
   claim if @arm is some(arm) { arm.deck == @deck }
+  claim @steps_done >= 0
   claim every pub method {
     if old @stop is not none {
       @stop == old @stop and Serial.write never called and Link.transmit never called
@@ -76,6 +87,10 @@ pub unique type Handler {
   // The safety rules hold within each call, including that of a method that's added later.
   claim every pub method {
     before Link.transmit(_, command) { may_transmit(old @deck, command) }
+  }
+
+  claim every pub method {
+    before Arm.send(arm, _) { may_send(old @deck, old @position(), arm) }
   }
 
   // A run stops only if a command fails. That call and every later one fail with its report.
@@ -93,6 +108,17 @@ pub unique type Handler {
       and if @position() is some(position) {
         is_at_rest() and is_latest_acknowledged(position, old @position())
       }
+  }
+
+  // Liquid moves only at the run's destination, and only a move sets that.
+  claim every pub method {
+    before Link.transmit(_, command) { may_transfer(old @deck, (old self).destination(), command) }
+  }
+
+  claim every pub method {
+    if @stop is none {
+      is_latest_destination(@destination(), (old self).destination())
+    }
   }
 
 // Starts a run, and moves nothing. `timeout` is how long each command may take.
@@ -133,32 +159,43 @@ pub fn Handler.move_to(edit self, target: Position) fails OutsideDeck | Stopped
   claim never uses Link.transmit except [Handler.perform]
   claim @steps_done == old @steps_done + if succeeds { 1 } else { 0 }
 
-  @run([:move_to(target)])
+  if @stop is some(stopped) { fail stopped }
+  check_target(@deck, target)
+  @perform(:move_to(target))
 }
 
-// Draws liquid where the tip is.
-pub fn Handler.aspirate(edit self, volume: Microliters) fails Stopped uses Serial, Clock, tasks {
+// Draws liquid where the latest move left the tip.
+pub fn Handler.aspirate(edit self, volume: Microliters) fails NoMoveYet | Stopped
+    uses Serial, Clock, tasks {
+  claim (fails NoMoveYet) == (old @stop is none and old @steps_done == 0)
+  claim if fails NoMoveYet { Serial.write never called }
   claim before Link.transmit(_, command) { command == :aspirate(volume) }
   claim Serial.write.calls.size <= 1
   claim if succeeds { Serial.write called }
   claim @steps_done == old @steps_done + if succeeds { 1 } else { 0 }
 
+  @check_has_moved()
   @perform(:aspirate(volume))
 }
 
-// Releases liquid where the tip is.
-pub fn Handler.dispense(edit self, volume: Microliters) fails Stopped uses Serial, Clock, tasks {
+// Releases liquid where the latest move left the tip.
+pub fn Handler.dispense(edit self, volume: Microliters) fails NoMoveYet | Stopped
+    uses Serial, Clock, tasks {
+  claim (fails NoMoveYet) == (old @stop is none and old @steps_done == 0)
+  claim if fails NoMoveYet { Serial.write never called }
   claim before Link.transmit(_, command) { command == :dispense(volume) }
   claim Serial.write.calls.size <= 1
   claim if succeeds { Serial.write called }
   claim @steps_done == old @steps_done + if succeeds { 1 } else { 0 }
 
+  @check_has_moved()
   @perform(:dispense(volume))
 }
 
-// Takes the steps in order. Every target is checked before the first step, so that a mistake near
+// Takes the steps in order. The whole list is checked before the first step, so that a mistake near
 // the end doesn't leave a plate half done.
-pub fn Handler.run(edit self, steps: [Step]) fails OutsideDeck | Stopped uses Serial, Clock, tasks {
+pub fn Handler.run(edit self, steps: [Step]) fails OutsideDeck | NoMoveYet | Stopped
+    uses Serial, Clock, tasks {
   spec is_safe = every step in steps { is_allowed(old @deck, step) }
   claim if not is_safe { fails and Serial.write never called }
   claim (fails OutsideDeck) == (old @stop is none and not is_safe)
@@ -169,6 +206,11 @@ pub fn Handler.run(edit self, steps: [Step]) fails OutsideDeck | Stopped uses Se
     steps.first_where(step => not is_allowed(old @deck, step)) == :move_to(refusal.target)
       and is_accurate(refusal, old @deck)
   }
+
+  // Failing that, a run's first step is refused unless it's a move.
+  spec is_too_early = old @steps_done == 0 and steps.first() is some(:aspirate(_) | :dispense(_))
+  claim (fails NoMoveYet) == (old @stop is none and is_safe and is_too_early)
+  claim if fails NoMoveYet { Serial.write never called }
 
   // The steps are taken once each and in order, and nothing else is sent. Success means that all of
   // them were confirmed.
@@ -189,19 +231,36 @@ pub fn Handler.run(edit self, steps: [Step]) fails OutsideDeck | Stopped uses Se
     if step is :move_to(target) { check_target(@deck, target) }
   }
 
+  if steps.first() is some(:aspirate(_) | :dispense(_)) { @check_has_moved() }
+
   for index, step in steps {
     invariant Handler.perform.calls.size == index and @steps_done == old @steps_done + index
     invariant is_at_rest() and @deck == old @deck
     invariant @position() is some(position) and is_latest_acknowledged(position, old @position())
+    invariant is_latest_destination(@destination(), (old self).destination())
+    invariant if index > 0 {
+      @destination() is some(target) and is_acknowledged_at(@deck, target)
+    }
 
     @perform(step)
   }
 }
 
+// A run's first step has to be a move, so one has been confirmed if any step has.
+fn Handler.check_has_moved(self) fails NoMoveYet | Stopped {
+  if @stop is some(stopped) { fail stopped }
+  if @steps_done == 0 { fail NoMoveYet {} }
+}
+
 fn Handler.perform(edit self, step: Step) fails Stopped {
   proved require is_allowed(@deck, step)
+  proved require step is :move_to(_) or @steps_done > 0
 
   claim before Link.transmit(_, command) { may_transmit(old @deck, command) }
+  claim before Arm.send(arm, _) { may_send(old @deck, old @position(), arm) }
+  claim before Link.transmit(_, command) {
+    may_transfer(old @deck, (old self).destination(), command)
+  }
 
   claim @deck == old @deck
 
@@ -234,6 +293,10 @@ fn Handler.perform(edit self, step: Step) fails Stopped {
 
   claim if succeeds {
     @arm?.target == if step is :move_to(target) { target } else { old @arm?.target }
+  }
+
+  claim if succeeds {
+    is_latest_destination(@destination(), (old self).destination())
   }
 
   claim @steps_done == old @steps_done + if succeeds { 1 } else { 0 }
@@ -306,6 +369,28 @@ spec fn may_transmit(deck: Deck, command: Command) -> Bool {
     }
 }
 
+// The same for its claim on tolerance. `earlier` is the last acknowledgement before this call.
+spec fn may_send(deck: Deck, earlier: Position?, arm: Arm) -> Bool {
+  is_latest_acknowledged(arm.acknowledged, earlier)
+    and deck.is_on_target(arm.target, arm.acknowledged)
+}
+
+// The same for its claim on liquid. `earlier` is the destination before this call.
+spec fn may_transfer(deck: Deck, earlier: Position?, command: Command) -> Bool {
+  if command is not :aspirate(_) | :dispense(_) {
+    true
+  } else if travel called {
+    last travel(_, destination) returned _ and is_acknowledged_at(deck, destination)
+  } else {
+    earlier is some(destination)
+      and (Link.await_acknowledgement never called or is_acknowledged_at(deck, destination))
+  }
+}
+
+spec fn is_acknowledged_at(deck: Deck, target: Position) -> Bool {
+  last Link.await_acknowledgement returned actual and deck.is_on_target(target, actual)
+}
+
 spec fn is_from_command(report: Stopped) -> Bool {
   Arm.send failed report or Sent.confirm failed report
 }
@@ -324,6 +409,20 @@ spec fn is_accurate(refusal: OutsideDeck, deck: Deck) -> Bool {
   deck.axis_outside(refusal.target) == refusal.axis
     and refusal.min == deck.min.along(refusal.axis)
     and refusal.max == deck.max.along(refusal.axis)
+}
+
+// Where the script has put the arm, if it has, and the run hasn't stopped.
+internal spec fn Handler.destination(self) -> Position? {
+  if @steps_done > 0 { @arm?.target } else { none }
+}
+
+// `earlier` is the destination before this call.
+spec fn is_latest_destination(destination: Position?, earlier: Position?) -> Bool {
+  if travel called {
+    last travel(_, target) returned _ and destination == target
+  } else {
+    destination == earlier
+  }
 }
 
 // `earlier` is the position that was last acknowledged before this call.

@@ -135,26 +135,29 @@ test "an empty list sends nothing" {
 
 test "steps that change nothing, or repeat, are still sent and counted" {
   var handler = connect(bench)
-  handler.run([:aspirate(0), :dispense(0), :dispense(0), :move_to(at(0, 0, 0))])
-  expect Serial.commands == [:hello, :aspirate(0), :dispense(0), :dispense(0), :move_z(0)]
+  stay: Step = :move_to(at(0, 0, 0))
+  handler.run([stay, :aspirate(0), :dispense(0), :dispense(0), stay])
+  expect Serial.commands
+    == [:hello, :move_z(0), :aspirate(0), :dispense(0), :dispense(0), :move_z(0)]
   handler.run([:aspirate(5), :aspirate(5)])
-  expect Serial.held == 10 and handler.steps_done == 6
+  expect Serial.held == 10 and handler.steps_done == 7
 }
 
 test "a dispense whose acknowledgement is lost isn't repeated" {
   var handler = connect(bench)
-  handler.aspirate(100)
+  handler.run([:move_to(source), :aspirate(100)])
   Serial.drop_acknowledgement()
   expect handler.dispense(30) fails Stopped { command: :dispense(30), .. }
   expect handler.dispense(30) fails Stopped { command: :dispense(30), .. }
-  expect Serial.held == 70 and handler.steps_done == 1
+  expect Serial.held == 70 and handler.steps_done == 2
 }
 
 test "an arm that's knocked aside while it aspirates stops the run" {
   var handler = connect(bench)
+  handler.move_to(at(0, 0, 5))
   Serial.offset = at(0, 2, 0)
   expect handler.run([:aspirate(50), :dispense(50)]) fails Stopped { cause: :off_target(_), .. }
-  expect Serial.commands == [:hello, :aspirate(50)]
+  expect Serial.commands == [:hello, :move_z(5), :aspirate(50)]
 }
 
 test "a rejection stops the run" {
@@ -173,6 +176,7 @@ test "a handler that restarts stops the run" {
 
 test "a stopped run keeps giving its report, whatever it's asked" {
   var handler = connect(bench)
+  handler.move_to(source)
   expect handler.dispense(1) fails Stopped { .. }
   expect handler.run([]) fails Stopped { command: :dispense(1), .. }
   expect handler.move_to(at(-1, 0, 0)) fails Stopped { command: :dispense(1), .. }

@@ -57,6 +57,12 @@ pub fn any_script(deck: Deck, timeout: Duration, calls: [Call]) {
       last Link.await_acknowledgement returned actual and actual == position and is_idle()
     }
 
+    invariant if handler.destination() is some(destination) {
+      last liquid_handler.travel(_, target) returned _
+        and target == destination
+        and is_at_destination(deck)
+    }
+
     match call {
       :move_to(target) => handler.move_to(target) catch _ {}
       :aspirate(volume) => handler.aspirate(volume) catch _ {}

@@ -1,7 +1,7 @@
 // Tests that a run doesn't work in the wrong place, going by what the simulated arm really did.
 
 import ../deck { at, bench }
-import ../liquid_handler { Serial, SimulatedHandler, Stopped }
+import ../liquid_handler { NoMoveYet, OutsideDeck, Serial, SimulatedHandler, Stopped }
 
 with liquid_handler
 
@@ -10,7 +10,7 @@ const source = at(20, 40, 10)
 test "nothing is drawn where the arm happens to be found"
     with Serial = SimulatedHandler.new(at(-50, 0, 10)) {
   var handler = liquid_handler.connect(bench)
-  handler.aspirate(50) catch _ {}
+  expect handler.aspirate(50) fails NoMoveYet {}
   expect Serial.transfers == [] and Serial.commands == [:hello]
 }
 
@@ -21,6 +21,43 @@ test "a script that connects again after a miss can't dispense where the arm end
   expect first.move_to(at(200, 60, 12)) fails Stopped { cause: :off_target(_), .. }
 
   var second = liquid_handler.connect(bench)
-  second.dispense(50) catch _ {}
+  expect second.dispense(50) fails NoMoveYet {}
   expect Serial.held == 50
 }
+
+test "liquid is refused until a move is confirmed, and then the run goes on" {
+  var handler = liquid_handler.connect(bench)
+  expect handler.aspirate(50) fails NoMoveYet {}
+  expect handler.dispense(0) fails NoMoveYet {}
+  expect handler.move_to(at(401, 0, 10)) fails OutsideDeck { .. }
+  expect handler.aspirate(50) fails NoMoveYet {}
+  expect Serial.commands == [:hello]
+
+  handler.move_to(source)
+  handler.aspirate(50)
+  expect handler.steps_done == 2 and Serial.transfers == [:aspirated(50, source)]
+}
+
+test "a list that moves liquid too early is refused whole, unless it has a bad target" {
+  var handler = liquid_handler.connect(bench)
+  expect handler.run([:aspirate(50), :move_to(source)]) fails NoMoveYet {}
+  expect handler.run([:aspirate(50), :move_to(at(401, 0, 10))]) fails OutsideDeck { .. }
+  handler.run([])
+  expect handler.run([:dispense(0)]) fails NoMoveYet {}
+  expect Serial.commands == [:hello]
+
+  handler.run([:move_to(source), :aspirate(50)])
+  expect Serial.transfers == [:aspirated(50, source)]
+}
+
+test "a run that stopped in its first move gives its report, and doesn't ask for a move" {
+  var handler = liquid_handler.connect(bench, timeout: 200ms)
+  Serial.drop_acknowledgement()
+  expect handler.move_to(source) fails Stopped { command: :move_z(80.1), .. }
+  expect handler.aspirate(50) fails Stopped { command: :move_z(80.1), .. }
+  expect handler.dispense(0) fails Stopped { command: :move_z(80.1), .. }
+  expect handler.run([:aspirate(50)]) fails Stopped { command: :move_z(80.1), .. }
+}
+
+expect "{NoMoveYet {}}"
+  == "This run hasn't moved the arm yet, so move to a position first, and then aspirate or dispense."

@@ -9,7 +9,7 @@ with liquid_handler
 
 test "a dispense that ends off target is reported as carried out" {
   var handler = liquid_handler.connect(bench)
-  handler.aspirate(100)
+  handler.run([:move_to(at(0, 0, 0)), :aspirate(100)])
   Serial.offset = at(9, 0, 0)
   handler.dispense(50) catch _ {}
 
@@ -19,7 +19,7 @@ test "a dispense that ends off target is reported as carried out" {
 
 test "a dispense that ends in a hardware fault is reported as perhaps carried out" {
   var handler = liquid_handler.connect(bench)
-  handler.aspirate(100)
+  handler.run([:move_to(at(0, 0, 0)), :aspirate(100)])
   latest = Serial.write.calls.last() else panic("a command was sent")
   Request { sequence, .. } = Request.decode(latest.args.bytes) else panic("it was a whole frame")
   fault = Reply { sequence: sequence +% 1, message: :rejected(:hardware_fault(17)) }

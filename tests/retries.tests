@@ -34,6 +34,7 @@ test "a script isn't repeated once it has sent any command after its hello" {
 
 test "a write that fails isn't said to have had no effect" {
   var handler = liquid_handler.connect(bench)
+  handler.move_to(at(20, 40, 10))
   Serial.write.answer_next(:timed_out)
   expect backoff.retry(() => {
     handler.aspirate(50) catch _ { fail error.unavailable("the line is down") }

@@ -1,7 +1,7 @@
 // Compares lists of steps with a plain model of the README, on decks of any shape.
 
 import ../deck { Deck, Microliters, Millimeters, Position, at }
-import ../liquid_handler { Serial, SimulatedHandler, Step, Stopped }
+import ../liquid_handler { Handler, NoMoveYet, Serial, SimulatedHandler, Step, Stopped }
 import ../protocol { Command }
 
 with liquid_handler
@@ -48,6 +48,12 @@ fn steps_on(deck: Deck, choices: [Choice]) -> List<Step> {
   steps
 }
 
+// Splits the choices into those that come before the first move, and the rest.
+fn split_at_first_move(choices: [Choice]) -> ([Choice], [Choice]) {
+  first_move = choices.find_where(choice => choice is :move(_, _, _)) else choices.size
+  (choices[..first_move], choices[first_move..])
+}
+
 // Returns each command that should be sent, with the index of the step that it belongs to.
 fn expected_commands(deck: Deck, start: Position, steps: [Step]) -> List<(Int, Command)> {
   var commands = List<(Int, Command)>(), tip = start
@@ -70,24 +76,32 @@ fn expected_commands(deck: Deck, start: Position, steps: [Step]) -> List<(Int, C
   commands
 }
 
+fn call(edit handler: Handler, step: Step) {
+  match step {
+    :move_to(target) => handler.move_to(target)
+    :aspirate(volume) => handler.aspirate(volume)
+    :dispense(volume) => handler.dispense(volume)
+  }
+}
+
 test "each step is sent once and in order, by a list or by calls" (
   deck: Deck,
   start: Position,
   choices: List<Choice>,
   is_list: Bool,
 ) with Serial = SimulatedHandler.new(start) {
-  steps = steps_on(deck, choices)
+  (early, rest) = split_at_first_move(choices)
+  steps = steps_on(deck, rest)
   var handler = liquid_handler.connect(deck)
   if is_list {
+    if not early.is_empty() {
+      expect handler.run(steps_on(deck, choices)) fails NoMoveYet {}
+    }
+
     handler.run(steps)
   } else {
-    for step in steps {
-      match step {
-        :move_to(target) => handler.move_to(target)
-        :aspirate(volume) => handler.aspirate(volume)
-        :dispense(volume) => handler.dispense(volume)
-      }
-    }
+    for step in steps_on(deck, early) { expect call(edit handler, step) fails NoMoveYet {} }
+    for step in steps { call(edit handler, step) }
   }
 
   expect Serial.commands[1..] == expected_commands(deck, start, steps).map(entry => entry.1)
@@ -99,7 +113,7 @@ test "a list that stops has sent its first commands, and counts the steps that t
   choices: List<Choice>,
   pick: u16,
 ) {
-  steps = steps_on(deck, choices)
+  steps = steps_on(deck, split_at_first_move(choices).1)
   expected = expected_commands(deck, at(0, 0, 0), steps)
   if expected.is_empty() { return }
   lost = pick % expected.size
