@@ -61,3 +61,13 @@ test "a run that stopped in its first move gives its report, and doesn't ask for
 
 expect "{NoMoveYet {}}"
   == "This run hasn't moved the arm yet, so move to a position first, and then aspirate or dispense."
+
+test "an arm that's parked high beside the deck isn't lowered there"
+    with Serial = SimulatedHandler.new(at(-50, 0, 150)) {
+  {
+    var handler = liquid_handler.connect(bench)
+    handler.move_to(source)
+  } catch _ {}
+
+  expect Serial.commands == [:hello]
+}
