@@ -64,6 +64,11 @@ pub fn Arm.send(take self, command: Command) -> Sent fails Stopped {
   proved require if command is :move_xy(_, _) { @acknowledged.z >= @deck.safe_z }
   proved require is_within_limits(@deck, command)
 
+  // Nothing is known to be clear beside the deck, so the arm is never lowered there.
+  proved require if command is :move_z(z) and z < @target.z - @deck.tolerance {
+    @deck.is_under(@target)
+  }
+
   claim before Link.transmit(_, transmitted) { transmitted == command }
   claim Link.transmit.calls.size == 1
   claim if succeeds { result.deck == old @deck and result.command == command }

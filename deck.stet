@@ -99,6 +99,12 @@ pub spec fn Deck.allows(self, target: Position) -> Bool {
   @min.x <= target.x <= @max.x and @min.y <= target.y <= @max.y and @min.z <= target.z <= @max.z
 }
 
+// The position is within tolerance of the limits in X and Y, at any height.
+pub spec fn Deck.is_under(self, position: Position) -> Bool {
+  @min.x - @tolerance <= position.x <= @max.x + @tolerance
+    and @min.y - @tolerance <= position.y <= @max.y + @tolerance
+}
+
 pub spec fn Deck.is_on_target(self, target: Position, actual: Position) -> Bool {
   target.x - @tolerance <= actual.x <= target.x + @tolerance
     and target.y - @tolerance <= actual.y <= target.y + @tolerance
