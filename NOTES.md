@@ -2,7 +2,6 @@
 
 ## Open questions
 - **Should the arm's position be checked just before liquid moves?** An arm that's knocked 9 mm while idle dispenses into the next well, and only then does the run stop. That meets the spec, which goes by the last acknowledgement. A check would cost another command for each transfer.
-- **What should happen to an arm that's parked above the deck's top?** On a deck 120 mm high, an arm found at (-50, 0, 150) is lowered to 120 where it stands, before it travels. Nothing says that's clear, since it's outside the deck. The package could refuse to start there, or travel at that height.
 - **Should a second program be kept off the line?** The demo's provider doesn't lock the device. So a second program's hello stops the first run partway, and the second goes on with whatever the pipette holds.
 - **Should a position report that shows the arm traveling low stop the run?** Only acknowledgements are judged, so the run goes on if the arm ends up where it should.
 - **Should a lost acknowledgement be retried?** The spec lets a command go out only after the previous move was acknowledged, and a repeat or a position query would be such a command. So nothing is ever sent again: the run stops, and the report says that the command may have been carried out.
@@ -19,13 +18,14 @@
 8. Nothing that the handler sends can keep a command waiting past its timeout.
 9. Connecting never moves the arm or any liquid, whatever an earlier run left on the line. A command whose end was lost is never carried out, and doesn't keep the next hello from being heard.
 10. Liquid moves only at a position that this run's script asked for, going by the last acknowledgement.
+11. The arm is never told to go down by more than the tolerance while it's more than the tolerance outside the deck in X or Y.
 
 ## Other rules
 - The deck limits and the tolerance include their ends. One tolerance applies to each axis separately.
 - A deck needs `min.z <= safe_z` and `safe_z + tolerance <= max.z`.
 - The arm retracts to the safe height plus the tolerance, so that stopping slightly short still leaves it safe. If it's already higher it keeps its height, up to the deck's limit.
 - A Z command precedes every travel, even if the arm was last seen high enough.
-- The position found on connecting counts as the first target, even if it's outside the deck. The first move to another X or Y takes the arm to the travel height where it stands, and brings it in.
+- If connecting succeeds, the position that it found counts as the first target, even if it's outside the deck. The first move to another X or Y takes the arm to the travel height where it stands, and brings it in.
 - An axis that a command doesn't move is compared with where it was last told to be, so drift is caught once it adds up. Aspirations and dispenses are checked in the same way. An arm that's knocked while idle is only noticed at its next acknowledgement.
 - Connecting is allowed after a run has stopped. It sends only a hello, and it ends any earlier run on that handler.
 - A position report never counts as an acknowledgement. A timeout is counted from just after the command's write, which may itself take 5 s, and may be noticed up to 100 ms late.

@@ -38,7 +38,7 @@ fn transfer() {
 
 | Call | What it does |
 |-|-|
-| `connect(deck, timeout: 30s)` | Starts a run and finds the arm. The timeout is for each command. |
+| `connect(deck, timeout: 30s)` | Starts a run and finds the arm. The timeout is for each command. It fails if the arm is more than the tolerance above the deck's top, and also more than the tolerance outside its limits in X or Y. |
 | `handler.move_to(target)` | Goes up, across and down, or only up or down if X and Y stay the same. |
 | `handler.aspirate(volume)`, `handler.dispense(volume)` | Moves liquid where the latest move left the tip. A run has to move first. |
 | `handler.run(steps)` | Checks a whole list of `:move_to`, `:aspirate` and `:dispense` steps, and only then takes them. |
@@ -47,7 +47,7 @@ fn transfer() {
 A call fails in one of three ways, and each prints as a sentence.
 - `OutsideDeck`: nothing was sent, and the run can go on.
 - `NoMoveYet`: an aspiration or a dispense, even of nothing, came before this run had a move confirmed. Nothing was sent, and the run can go on.
-- `Stopped`: the arm was off target, no acknowledgement came, the handler rejected the command, the line failed or the task was canceled. Every later call fails with the same report. Nothing is retried, and there's no emergency stop. The report says whether liquid did move, or may have. See to the handler, and then `connect` again. That needs no restart, even if the line lost the end of a command.
+- `Stopped`: the arm was off target, no acknowledgement came, the handler rejected the command, the line failed, the task was canceled, or `connect` found the arm above and outside the deck. Every later call fails with the same report. Nothing is retried, and there's no emergency stop. The report says whether liquid did move, or may have. See to the handler, and then `connect` again. That needs no restart, even if the line lost the end of a command.
 
 Every command after connecting counts as a side effect, so by default `backoff.retry` won't repeat a script that has sent one. `backoff.retry_any_failure` would, and could dispense twice.
 
@@ -84,6 +84,7 @@ These hold within one run, for any script and whatever the line answers.
 - No command moves X or Y unless the last acknowledged Z is at or above the safe height.
 - A command is sent only once the one before it has been acknowledged within tolerance of its target on every axis, including the axes that it didn't move. When `move_to` succeeds, the arm was acknowledged within tolerance of the position that you gave.
 - A target outside the deck limits is refused before anything is sent, even if it's the last of a list. No other target is refused as outside, and no command has a coordinate outside the limits. The refusal gives the first such target, its first axis that's outside, and that axis's limits.
+- No command lowers the arm by more than the tolerance while it's more than the tolerance outside the deck in X or Y. That goes by where it was found, or last told to be. Once its hello is acknowledged, `connect` fails only for an arm that's that far outside and that far above the top, and the report has its position.
 - Liquid moves only if this run's latest move succeeded, and the last acknowledgement is within tolerance of the position that you gave it. An aspiration or a dispense before the first move is refused with nothing sent, and so is a list that begins with one. No other call gets that refusal.
 
 **Steps**
@@ -104,7 +105,7 @@ These hold within one run, for any script and whatever the line answers.
 ## Where the proofs stop
 - They're about the bytes that the package writes and reads. They can't stop a program from using `Serial` itself, or a handler from misreporting its position.
 - They go by the last acknowledgement. An arm that's knocked while idle takes its next command, even a dispense, before the run stops.
-- They start afresh at each `connect`, which accepts the arm wherever it is, even outside the deck.
+- They start afresh at each `connect`, which accepts an arm that's outside the deck if it isn't above the top. The first move lifts it where it stands, and brings it in.
 - They don't cover when the handler acts. A command that reached it whole may still be under way when you connect again.
 - What a handler makes of a hello is proved of this package's frame reader, which the simulated handler uses. Real firmware has to keep to PROTOCOL.md.
 - They judge frames by [wire_format.stet](wire_format.stet), a transcription of PROTOCOL.md, and take the checksum from Stet's CRC-32.

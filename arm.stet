@@ -20,6 +20,7 @@ pub unique type Arm {
   link: Link,
 }
   claim @deck.is_on_target(@target, @acknowledged)
+  claim is_clear_to_travel(@deck, @target)
 
 // A command that's under way, which has to be confirmed or aborted.
 pub unique type Sent {
@@ -28,8 +29,10 @@ pub unique type Sent {
   command: Command,
   link: Link,
 } must finish
+  claim is_clear_to_travel(@deck, @target)
 
-// Starts a session. Wherever the arm is found counts as its first target.
+// Starts a session. Wherever the arm is found counts as its first target, unless its first move
+// would lower it beside the deck.
 pub fn Arm.connect(deck: Deck, timeout: Duration) -> Arm fails Stopped {
   claim before Link.transmit(_, command) { command == :hello }
   claim Link.transmit.calls.size == 1
@@ -40,10 +43,15 @@ pub fn Arm.connect(deck: Deck, timeout: Duration) -> Arm fails Stopped {
       and result.deck == deck
   }
 
-  claim fails == (Link.transmit failed or Link.await_acknowledgement failed)
+  claim succeeds
+    == any Link.await_acknowledgement(_) returned found { is_clear_to_travel(deck, found) }
   claim if fails Stopped(report) {
     report.command == :hello
-      and (Link.transmit failed report.cause or Link.await_acknowledgement failed report.cause)
+      and if last Link.await_acknowledgement returned found {
+        report.cause == :above_and_outside(found)
+      } else {
+        Link.transmit failed report.cause or Link.await_acknowledgement failed report.cause
+      }
   }
 
   claim before Link.await_acknowledgement(link) { link.timeout == timeout }
@@ -55,6 +63,10 @@ pub fn Arm.connect(deck: Deck, timeout: Duration) -> Arm fails Stopped {
     link.await_acknowledgement()
   } catch cause {
     fail Stopped { command: :hello, cause, last_seen: link.last_seen }
+  }
+
+  if deck.is_above_and_outside(position) {
+    fail Stopped { command: :hello, cause: :above_and_outside(position), last_seen: position }
   }
 
   Arm { deck, target: position, acknowledged: position, link }
@@ -152,6 +164,11 @@ fn target_after(target: Position, command: Command) -> Position {
     :move_xy(x, y) => Position { ..target, x, y }
     :hello | :aspirate(_) | :dispense(_) => target
   }
+}
+
+// The arm is over the deck, or can reach the travel height without being lowered.
+spec fn is_clear_to_travel(deck: Deck, position: Position) -> Bool {
+  deck.is_under(position) or position.z <= deck.max.z + deck.tolerance
 }
 
 pub spec fn is_within_limits(deck: Deck, command: Command) -> Bool {

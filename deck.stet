@@ -95,6 +95,15 @@ pub fn Deck.travel_height(self, z: Millimeters) -> Millimeters {
   min(max(z, @safe_z + @tolerance), @max.z)
 }
 
+// Whether an arm is so high that it would have to be lowered to travel, and isn't over the deck.
+pub fn Deck.is_above_and_outside(self, position: Position) -> Bool {
+  claim result == (position.z > @max.z + @tolerance and not @is_under(position))
+
+  position.z - @max.z > @tolerance
+    and (max(@min.x - position.x, position.x - @max.x) > @tolerance
+      or max(@min.y - position.y, position.y - @max.y) > @tolerance)
+}
+
 pub spec fn Deck.allows(self, target: Position) -> Bool {
   @min.x <= target.x <= @max.x and @min.y <= target.y <= @max.y and @min.z <= target.z <= @max.z
 }

@@ -19,6 +19,7 @@ pub type Cause =
   | rejected(Rejection)
   | line_failed(Text)
   | canceled
+  | above_and_outside(Position)  // Connecting found the arm here, too high and not over the deck.
 
 // The arm was acknowledged at `actual`. `axis` is the first on which that's out of tolerance.
 pub data OffTarget { axis: Axis, target: Position, actual: Position }
@@ -45,6 +46,10 @@ pub Stopped is Shown {
       }
       :line_failed(reason) => "the serial line failed: {reason}. {unknown}"
       :canceled => "the task was canceled. {unknown}"
+      :above_and_outside(position) => {
+        advice: LogLine = "Bring it over the deck, or raise the deck's top."
+        "the arm is at {position}, which is above the deck's top and outside its limits. {advice}"
+      }
     }
 
     whereabouts: LogLine = match @last_seen {

@@ -29,6 +29,14 @@ test "a report says how far off the arm is" {
   })).contains("the arm is 0.250 mm from its target (1.000, 2.250, 3.000) on Y.")
 }
 
+test "a report on an arm that's parked high beside the deck says what to do" {
+  parked = at(-50, 0, 150)
+  expect "{Stopped { command: :hello, cause: :above_and_outside(parked), last_seen: parked }}"
+    == "The run stopped while trying to connect, because the arm is at (-50.000, 0.000, 150.000), "
+      + "which is above the deck's top and outside its limits. Bring it over the deck, or raise the "
+      + "deck's top. The arm was last seen at (-50.000, 0.000, 150.000)."
+}
+
 fn words_for(command: Command) -> Text { "{command}" }
 
 test words_for {

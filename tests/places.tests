@@ -62,12 +62,29 @@ test "a run that stopped in its first move gives its report, and doesn't ask for
 expect "{NoMoveYet {}}"
   == "This run hasn't moved the arm yet, so move to a position first, and then aspirate or dispense."
 
-test "an arm that's parked high beside the deck isn't lowered there"
-    with Serial = SimulatedHandler.new(at(-50, 0, 150)) {
-  {
-    var handler = liquid_handler.connect(bench)
-    handler.move_to(source)
-  } catch _ {}
+test "an arm that's parked high beside the deck isn't lowered there" {
+  parked = each(
+    at(-50, 0, 150),
+    at(200, 300.101, 120.101),
+    at(200, -0.101, 120.101),
+    at(-0.101, 100, 120.101),
+    at(400.101, 100, 120.101),
+  )
+  Serial.offset = parked
+  expect liquid_handler.connect(bench) fails Stopped {
+    command: :hello,
+    cause: :above_and_outside(parked),
+    last_seen: parked,
+  }
 
   expect Serial.commands == [:hello]
+}
+
+test "an arm that's within tolerance of the deck's top, or of its sides, is brought in"
+    with Serial = SimulatedHandler.new(
+      each(at(-50, 0, 120.1), at(-0.1, 0, 150), at(200, 100, 150), at(400.1, 300.1, 150))
+    ) {
+  var handler = liquid_handler.connect(bench)
+  handler.move_to(source)
+  expect Serial.commands == [:hello, :move_z(120), :move_xy(20, 40), :move_z(10)]
 }

@@ -38,11 +38,12 @@ test "every report of a transfer says whether it was carried out, unless nothing
   report = Stopped { command: each(:aspirate(volume), :dispense(volume)), cause, last_seen: none }
   was_acknowledged = cause is :off_target(_)
   was_refused = cause is :rejected(:out_of_sequence | :pipette_full | :pipette_empty)
+  is_about_no_transfer = cause is :above_and_outside(_)
 
   // Only the ending is looked at, since a provider's own words may say anything.
   words = "{report}"
   story = words.trim_suffix(" The arm's position is unknown.")
   expect story.ends_with("The command was carried out anyway.") == was_acknowledged
   expect story.ends_with("The command may have been carried out.")
-    == (not was_acknowledged and not was_refused)
+    == (not was_acknowledged and not was_refused and not is_about_no_transfer)
 }

@@ -76,6 +76,13 @@ fn expected_commands(deck: Deck, start: Position, steps: [Step]) -> List<(Int, C
   commands
 }
 
+// Goes by the nearest place that's on the deck.
+fn can_start_at(deck: Deck, start: Position) -> Bool {
+  (start.z - deck.max.z) <= deck.tolerance
+    or ((start.x - start.x.clamp(deck.min.x, deck.max.x)).abs() <= deck.tolerance
+      and (start.y - start.y.clamp(deck.min.y, deck.max.y)).abs() <= deck.tolerance)
+}
+
 fn call(edit handler: Handler, step: Step) {
   match step {
     :move_to(target) => handler.move_to(target)
@@ -90,6 +97,12 @@ test "each step is sent once and in order, by a list or by calls" (
   choices: List<Choice>,
   is_list: Bool,
 ) with Serial = SimulatedHandler.new(start) {
+  if not can_start_at(deck, start) {
+    expect liquid_handler.connect(deck) fails Stopped { cause: :above_and_outside(start), .. }
+    expect Serial.commands == [:hello]
+    return
+  }
+
   (early, rest) = split_at_first_move(choices)
   steps = steps_on(deck, rest)
   var handler = liquid_handler.connect(deck)
@@ -108,13 +121,18 @@ test "each step is sent once and in order, by a list or by calls" (
   expect handler.steps_done == steps.size and handler.position() == Serial.position()
 }
 
+// The origin, unless that's somewhere that a run can't start.
+fn start_for(deck: Deck) -> Position {
+  if can_start_at(deck, at(0, 0, 0)) { at(0, 0, 0) } else { deck.min }
+}
+
 test "a list that stops has sent its first commands, and counts the steps that they finished" (
   deck: Deck,
   choices: List<Choice>,
   pick: u16,
-) {
+) with Serial = SimulatedHandler.new(start_for(deck)) {
   steps = steps_on(deck, split_at_first_move(choices).1)
-  expected = expected_commands(deck, at(0, 0, 0), steps)
+  expected = expected_commands(deck, start_for(deck), steps)
   if expected.is_empty() { return }
   lost = pick % expected.size
   (finished, command) = expected[lost]
