@@ -6,8 +6,8 @@
 
 import tasks
 import ./deck { Deck, Position }
-import ./link { Link, is_idle }
-import ./protocol { Command }
+import ./link { Link, is_idle, message_in }
+import ./protocol { Command, FrameReader }
 import ./report { Cause, OffTarget, Stopped }
 
 pub unique type Arm {
@@ -120,6 +120,15 @@ pub fn Sent.confirm(take self) -> Arm fails Stopped {
     == any Link.await_acknowledgement(_) returned actual {
       (old @deck).is_on_target(old @target, actual)
     }
+
+  // No Arm comes back from travel during which the handler said that it was below the safe height.
+  claim every FrameReader.next(_) returned frame {
+    if old @command is :move_xy(_, _)
+        and message_in(frame, old @link.sequence) is some(:position(passing))
+        and passing.z < old @deck.safe_z {
+      fails
+    }
+  }
 
   // The report names the command, and what really went wrong.
   claim if fails Stopped(report) {

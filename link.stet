@@ -152,7 +152,7 @@ spec fn is_tail(tail: [u8], whole: [u8]) -> Bool {
 }
 
 // What a frame says about the command that has this number, if anything.
-spec fn message_in(frame: List<u8>?, sequence: u32) -> Message? {
+pub spec fn message_in(frame: List<u8>?, sequence: u32) -> Message? {
   reply = try Reply.decode(try frame)
   if reply.sequence == sequence { reply.message } else { none }
 }
