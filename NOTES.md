@@ -3,7 +3,6 @@
 ## Open questions
 - **Should the arm's position be checked just before liquid moves?** An arm that's knocked 9 mm while idle dispenses into the next well, and only then does the run stop. That meets the spec, which goes by the last acknowledgement. A check would cost another command for each transfer.
 - **Should a second program be kept off the line?** The demo's provider doesn't lock the device. So a second program's hello stops the first run partway, and the second goes on with whatever the pipette holds.
-- **Should a position report that shows the arm traveling low stop the run?** Only acknowledgements are judged, so the run goes on if the arm ends up where it should.
 - **Should a lost acknowledgement be retried?** The spec lets a command go out only after the previous move was acknowledged, and a repeat or a position query would be such a command. So nothing is ever sent again: the run stops, and the report says that the command may have been carried out.
 - **Should a stopped run send an emergency stop or lift the arm?** For the same reason it sends nothing. A move that's already under way may still finish.
 
@@ -19,6 +18,7 @@
 9. Connecting never moves the arm or any liquid, whatever an earlier run left on the line. A command whose end was lost is never carried out, and doesn't keep the next hello from being heard.
 10. Liquid moves only at a position that this run's script asked for, going by the last acknowledgement.
 11. The arm is never told to go down by more than the tolerance while it's more than the tolerance outside the deck in X or Y.
+12. Once the handler has reported low travel, the run sends nothing more.
 
 ## Other rules
 - The deck limits and the tolerance include their ends. One tolerance applies to each axis separately.
@@ -29,6 +29,7 @@
 - An axis that a command doesn't move is compared with where it was last told to be, so drift is caught once it adds up. Aspirations and dispenses are checked in the same way. An arm that's knocked while idle is only noticed at its next acknowledgement.
 - Connecting is allowed after a run has stopped. It sends only a hello, and it ends any earlier run on that handler.
 - A position report never counts as an acknowledgement. A timeout is counted from just after the command's write, which may itself take 5 s, and may be noticed up to 100 ms late.
+- Low travel stops the run as soon as it's reported, with no wait for the move to end, and no tolerance below the safe height. A report that comes after its move's acknowledgement is ignored, since that move is no longer under way.
 - If the caller's own deadline passes during a write, the report blames the line, and not a cancel.
 - A stopped run's report comes before any refusal, and a target outside the deck comes before liquid that's too early. A move to where the arm already is counts as the run's first move.
 - A refusal or a miss names the first axis that's at fault, in the order X, Y, Z.

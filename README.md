@@ -47,7 +47,7 @@ fn transfer() {
 A call fails in one of three ways, and each prints as a sentence.
 - `OutsideDeck`: nothing was sent, and the run can go on.
 - `NoMoveYet`: an aspiration or a dispense, even of nothing, came before this run had a move confirmed. Nothing was sent, and the run can go on.
-- `Stopped`: the arm was off target, no acknowledgement came, the handler rejected the command, the line failed, the task was canceled, or `connect` found the arm above and outside the deck. Every later call fails with the same report. Nothing is retried, and there's no emergency stop. The report says whether liquid did move, or may have. See to the handler, and then `connect` again. That needs no restart, even if the line lost the end of a command.
+- `Stopped`: the arm was off target or reported traveling low, no acknowledgement came, the handler rejected the command, the line failed, the task was canceled, or `connect` found the arm above and outside the deck. Every later call fails with the same report. Nothing is retried, and there's no emergency stop. The report says whether liquid did move, or may have. See to the handler, and then `connect` again. That needs no restart, even if the line lost the end of a command.
 
 Every command after connecting counts as a side effect, so by default `backoff.retry` won't repeat a script that has sent one. `backoff.retry_any_failure` would, and could dispense twice.
 
@@ -84,17 +84,18 @@ These hold within one run, for any script and whatever the line answers.
 - No command moves X or Y unless the last acknowledged Z is at or above the safe height.
 - A command is sent only once the one before it has been acknowledged within tolerance of its target on every axis, including the axes that it didn't move. When `move_to` succeeds, the arm was acknowledged within tolerance of the position that you gave.
 - A target outside the deck limits is refused before anything is sent, even if it's the last of a list. No other target is refused as outside, and no command has a coordinate outside the limits. The refusal gives the first such target, its first axis that's outside, and that axis's limits.
+- If a position report is found for the X and Y move that's under way, and it's below the safe height, the run stops with that position, whatever follows. No other position report stops a run.
 - No command lowers the arm by more than the tolerance while it's more than the tolerance outside the deck in X or Y. That goes by where it was found, or last told to be. Once its hello is acknowledged, `connect` fails only for an arm that's that far outside and that far above the top, and the report has its position.
 - Liquid moves only if this run's latest move succeeded, and the last acknowledgement is within tolerance of the position that you gave it. An aspiration or a dispense before the first move is refused with nothing sent, and so is a list that begins with one. No other call gets that refusal.
 
 **Steps**
 - A call sends its steps once each and in order, and nothing else. A move is Z to the travel height, across, and Z to the target, or just the last if X and Y stay the same. An aspiration or a dispense is one frame, with the volume that you gave.
 - When a call succeeds, all of its steps were sent and acknowledged within tolerance. Whether or not it succeeds, `steps_done` grows by the number that were. So the step that stopped a run isn't counted, even if it moved liquid.
-- A run stops only if the line fails, the task is canceled, or a command is rejected, times out or ends off target. It then sends nothing more, and every call fails with the same report. That has the command and the cause, and for a miss, the axis, the target and the acknowledged position.
+- A run stops only if the line fails, the task is canceled, or a command is rejected, times out, ends off target or is reported traveling low. It then sends nothing more, and every call fails with the same report. That has the command and the cause, and for a miss, the axis, the target and the acknowledged position.
 
 **Replies**
 - An acknowledgement is taken only from bytes that came over the line as one whole frame, with a matching checksum and the latest command's sequence number.
-- The first acknowledgement or rejection that's found for a command settles it, whatever follows. Every kind of rejection stops the run.
+- The first acknowledgement or rejection that's found for a command settles it, whatever follows, unless low travel came first. Every kind of rejection stops the run.
 - No read begins once the clock shows that the command's timeout has passed, whatever the handler has sent meanwhile. Nor does a command time out sooner. The time is counted from just after its write.
 
 **Frames**
@@ -105,6 +106,7 @@ These hold within one run, for any script and whatever the line answers.
 ## Where the proofs stop
 - They're about the bytes that the package writes and reads. They can't stop a program from using `Serial` itself, or a handler from misreporting its position.
 - They go by the last acknowledgement. An arm that's knocked while idle takes its next command, even a dispense, before the run stops.
+- Low travel is only noticed if the handler reports it, and that report arrives undamaged.
 - They start afresh at each `connect`, which accepts an arm that's outside the deck if it isn't above the top. The first move lifts it where it stands, and brings it in.
 - They don't cover when the handler acts. A command that reached it whole may still be under way when you connect again.
 - What a handler makes of a hello is proved of this package's frame reader, which the simulated handler uses. Real firmware has to keep to PROTOCOL.md.

@@ -5,7 +5,7 @@
 // command with while one is under way, or after one has gone wrong.
 
 import tasks
-import ./deck { Deck, Position }
+import ./deck { Deck, Millimeters, Position }
 import ./link { Link, is_idle, message_in }
 import ./protocol { Command, FrameReader }
 import ./report { Cause, OffTarget, Stopped }
@@ -111,7 +111,7 @@ pub fn Arm.send(take self, command: Command) -> Sent fails Stopped {
   sent
 }
 
-// Waits for the acknowledgement, and aborts unless the arm has arrived.
+// Waits for the acknowledgement, and aborts unless the arm has arrived without traveling low.
 pub fn Sent.confirm(take self) -> Arm fails Stopped {
   claim if succeeds { result.deck == old @deck and result.target == old @target }
   claim if succeeds { last Link.await_acknowledgement returned result.acknowledged }
@@ -126,8 +126,13 @@ pub fn Sent.confirm(take self) -> Arm fails Stopped {
     if old @command is :move_xy(_, _)
         and message_in(frame, old @link.sequence) is some(:position(passing))
         and passing.z < old @deck.safe_z {
-      fails
+      fails Stopped(report) and report.cause == :low_travel(passing)
     }
+  }
+
+  // No other height, and no other command, is taken for low travel.
+  claim if fails Stopped(report) and report.cause is :low_travel(passing) {
+    old @command is :move_xy(_, _) and passing.z < old @deck.safe_z
   }
 
   // The report names the command, and what really went wrong.
@@ -151,7 +156,8 @@ pub fn Sent.confirm(take self) -> Arm fails Stopped {
   }
 
   var sent = self
-  actual = sent.link.await_acknowledgement() catch cause { fail sent.abort(cause) }
+  floor: Millimeters? = if sent.command is :move_xy(_, _) { sent.deck.safe_z } else { none }
+  actual = sent.link.await_acknowledgement(floor) catch cause { fail sent.abort(cause) }
   if sent.deck.axis_off_target(sent.target, actual) is some(axis) {
     miss = OffTarget { axis, target: sent.target, actual }
     fail sent.abort(:off_target(miss))

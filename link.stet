@@ -1,6 +1,6 @@
 // Numbers the commands that go out on the serial line, and matches the replies to them.
 
-import ./deck { Position }
+import ./deck { Millimeters, Position }
 import ./liquid_handler { Serial }
 import ./protocol { Command, FrameReader, Message, Reply, Request, frame_size }
 import ./report { Cause }
@@ -46,7 +46,8 @@ pub fn Link.transmit(edit self, command: Command) fails Cause {
 
 // Waits until the handler acknowledges the latest command, and returns where it says the arm is.
 // Position reports don't extend the time limit, so a handler that never arrives can't hang a run.
-pub fn Link.await_acknowledgement(edit self) -> Position fails Cause {
+// One that's below `floor` ends the wait at once.
+pub fn Link.await_acknowledgement(edit self, floor: Millimeters? = none) -> Position fails Cause {
   claim if succeeds {
     last FrameReader.next returned some(frame)
       and Reply.decode(frame) == Reply { sequence: old @sequence, message: :acknowledged(result) }
@@ -73,7 +74,8 @@ pub fn Link.await_acknowledgement(edit self) -> Position fails Cause {
     match message_in(frame, old @sequence) {
       some(:acknowledged(position)) => succeeds and result == position
       some(:rejected(rejection)) => fails :rejected(rejection)
-      some(:position(_)) | none => true
+      some(:position(position)) => if is_below(position, floor) { fails :low_travel(position) }
+      none => true
     }
   }
 
@@ -81,6 +83,13 @@ pub fn Link.await_acknowledgement(edit self) -> Position fails Cause {
   claim if fails :rejected(rejection) {
     last FrameReader.next returned frame
       and message_in(frame, old @sequence) == :rejected(rejection)
+  }
+
+  // Nor does any other position report.
+  claim if fails :low_travel(position) {
+    last FrameReader.next returned frame
+      and message_in(frame, old @sequence) == :position(position)
+      and is_below(position, floor)
   }
 
   // The line is only read while there's time left, by a fresh look at the clock, and the wait
@@ -100,7 +109,7 @@ pub fn Link.await_acknowledgement(edit self) -> Position fails Cause {
   // The only other way to fail is a read that does.
   claim (fails :line_failed(_) | :canceled)
     == any Serial.read() returned answer { answer is :failed(_) | :malformed | :canceled }
-  claim never fails :off_target(_)
+  claim never fails :off_target(_) | :above_and_outside(_)
   claim @sequence == old @sequence and @timeout == old @timeout
 
   deadline = Clock.monotonic() + @timeout
@@ -116,7 +125,10 @@ pub fn Link.await_acknowledgement(edit self) -> Position fails Cause {
     reply = Reply.decode(frame) else continue
     if reply.sequence != @sequence { continue }
     match reply.message {
-      :position(position) => @last_seen = position
+      :position(position) => {
+        @last_seen = position
+        if floor is some(lowest) and position.z < lowest { fail :low_travel(position) }
+      }
       :rejected(rejection) => fail :rejected(rejection)
       :acknowledged(position) => {
         @last_seen = position
@@ -155,6 +167,10 @@ spec fn is_tail(tail: [u8], whole: [u8]) -> Bool {
 pub spec fn message_in(frame: List<u8>?, sequence: u32) -> Message? {
   reply = try Reply.decode(try frame)
   if reply.sequence == sequence { reply.message } else { none }
+}
+
+spec fn is_below(position: Position, floor: Millimeters?) -> Bool {
+  floor is some(lowest) and position.z < lowest
 }
 
 // The time is counted from the wait's first look at the clock.

@@ -20,6 +20,7 @@ pub type Cause =
   | line_failed(Text)
   | canceled
   | above_and_outside(Position)  // Connecting found the arm here, too high and not over the deck.
+  | low_travel(Position)  // The arm was reported here, below the safe height, while X and Y moved.
 
 // The arm was acknowledged at `actual`. `axis` is the first on which that's out of tolerance.
 pub data OffTarget { axis: Axis, target: Position, actual: Position }
@@ -49,6 +50,10 @@ pub Stopped is Shown {
       :above_and_outside(position) => {
         advice: LogLine = "Bring it over the deck, or raise the deck's top."
         "the arm is at {position}, which is above the deck's top and outside its limits. {advice}"
+      }
+      :low_travel(position) => {
+        warning: LogLine = "The tip may have hit something, and the move may still finish."
+        "the arm was reported at {position}, which is below the safe height. {warning}"
       }
     }
 

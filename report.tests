@@ -37,6 +37,14 @@ test "a report on an arm that's parked high beside the deck says what to do" {
       + "deck's top. The arm was last seen at (-50.000, 0.000, 150.000)."
 }
 
+test "a report on low travel says where, and what may come of it" {
+  low = at(10, 20, 79.999)
+  expect "{Stopped { command: :move_xy(20, 40), cause: :low_travel(low), last_seen: low }}"
+    == "The run stopped while trying to move X and Y to (20.000, 40.000), because the arm was "
+      + "reported at (10.000, 20.000, 79.999), which is below the safe height. The tip may have hit "
+      + "something, and the move may still finish. The arm was last seen at (10.000, 20.000, 79.999)."
+}
+
 fn words_for(command: Command) -> Text { "{command}" }
 
 test words_for {

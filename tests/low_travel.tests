@@ -1,7 +1,7 @@
 // Tests which position reports stop a run.
 
 import ../deck { Position, at, bench }
-import ../liquid_handler { Serial }
+import ../liquid_handler { Serial, Stopped }
 import ../protocol { Reply, Request }
 
 with liquid_handler
@@ -35,9 +35,41 @@ const source = at(20, 40, 10)
 test "nothing is drawn after the arm has reported crossing the deck low" {
   var handler = liquid_handler.connect(bench)
   with Serial = ReportingLine { position: at(10, 20, 30) } {
-    handler.run([:move_to(source), :aspirate(50)]) catch _ {}
+    expect handler.run([:move_to(source), :aspirate(50)]) fails Stopped { .. }
   }
 
   expect Serial.commands == [:hello, :move_z(80.1), :move_xy(20, 40)]
   expect handler.stop?.last_seen == at(10, 20, 30)
+}
+
+test "a report a micrometer below the safe height stops the run, whatever is acknowledged" {
+  var handler = liquid_handler.connect(bench)
+  low = at(10, 20, 79.999)
+  with Serial = ReportingLine { position: low } {
+    expect handler.move_to(source) fails Stopped {
+      command: :move_xy(20, 40),
+      cause: :low_travel(low),
+      last_seen: low,
+    }
+  }
+
+  expect handler.move_to(source) fails Stopped { cause: :low_travel(low), .. }
+  expect handler.aspirate(50) fails Stopped { cause: :low_travel(low), .. }
+  expect Serial.commands == [:hello, :move_z(80.1), :move_xy(20, 40)] and handler.steps_done == 0
+  expect Serial.position() == at(20, 40, 80.1)
+}
+
+test "a report at the safe height stops nothing" {
+  var handler = liquid_handler.connect(bench)
+  with Serial = ReportingLine { position: at(10, 20, 80) } { handler.move_to(source) }
+  expect handler.position() == source and handler.steps_done == 1
+}
+
+test "a low report with another command's number stops nothing, even during travel" {
+  var handler = liquid_handler.connect(bench)
+  with Serial = ReportingLine { position: at(0, 0, 30), offset: each(-2, -1, 1) } {
+    handler.move_to(source)
+  }
+
+  expect handler.position() == source and handler.steps_done == 1
 }

@@ -38,7 +38,7 @@ test "every report of a transfer says whether it was carried out, unless nothing
   report = Stopped { command: each(:aspirate(volume), :dispense(volume)), cause, last_seen: none }
   was_acknowledged = cause is :off_target(_)
   was_refused = cause is :rejected(:out_of_sequence | :pipette_full | :pipette_empty)
-  is_about_no_transfer = cause is :above_and_outside(_)
+  is_about_no_transfer = cause is :above_and_outside(_) | :low_travel(_)
 
   // Only the ending is looked at, since a provider's own words may say anything.
   words = "{report}"
