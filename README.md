@@ -73,6 +73,11 @@ test "a lost acknowledgement stops the run" with liquid_handler {
   Serial.drop_acknowledgement(after: 4)
   expect transfer() fails liquid_handler.Stopped { command: :aspirate(50), .. }
 }
+
+test "an arm that dips while it crosses the deck stops the run" with liquid_handler {
+  Serial.report_position(Position { x: 10, y: 20, z: 30 }, after: 2)  // after the hello and the lift
+  expect transfer() fails liquid_handler.Stopped { cause: :low_travel(_), .. }
+}
 ```
 
 It can also be knocked aside, restarted, unplugged or given noise. [liquid_handler.fakes](liquid_handler.fakes) describes each of those, and what it records.

@@ -32,7 +32,8 @@ pub shared type SimulatedHandler {
 
   commanded: Position,
   next_sequence: u32? = none,
-  unacknowledged: Set<Int> = Set(),  // indexes in `commands`
+  unacknowledged: Set<Int> = Set(),             // indexes in `commands`
+  waypoints: Map<Int, List<Position>> = Map(),  // by index in `commands`
   inbox: FrameReader = FrameReader.new(),
   outbox: Deque<Output> = Deque(),
 }
@@ -58,6 +59,13 @@ pub fn SimulatedHandler.position(self) -> Position { shifted(@commanded, @offset
 // one that follows `after` more.
 pub fn SimulatedHandler.drop_acknowledgement(edit self, after: Size = 0) {
   @unacknowledged.add(@commands.size + after)
+}
+
+// Has the arm pass through a position during a command, and send a position report from there.
+// That's the next command, or the one that follows `after` more. If a move changes X or Y, its
+// second command is the travel.
+pub fn SimulatedHandler.report_position(edit self, position: Position, after: Size = 0) {
+  @waypoints.get_or_insert(@commands.size + after, []).push(position)
 }
 
 // Cycles the power. The arm stays where it is, but the handler forgets its session, and any frame
@@ -102,6 +110,7 @@ pub SimulatedHandler is Serial {
 fn SimulatedHandler.answer(edit self, request: Request) {
   Request { sequence, command } = request
   is_dropped = @unacknowledged.has(@commands.size)
+  waypoints = @waypoints.swap_remove(@commands.size) else []
   @commands.push(command)
   if command != :hello and sequence != @next_sequence {
     @reply(sequence, :rejected(:out_of_sequence), 0s)
@@ -110,6 +119,11 @@ fn SimulatedHandler.answer(edit self, request: Request) {
 
   @next_sequence = sequence +% 1
   @reply(sequence, :position(@position()), 0s)
+  for waypoint in waypoints {
+    @reply(sequence, :position(waypoint), 0s)
+    if command is :move_xy(_, _) { @record_travel(waypoint.z) }
+  }
+
   @carry_out(command) catch rejection {
     @reply(sequence, :rejected(rejection), 0s)
     return
@@ -125,8 +139,7 @@ fn SimulatedHandler.carry_out(edit self, command: Command) fails Rejection {
     :move_xy(x, y) => {
       start_z = @position().z
       @move(Position { ..@commanded, x, y })
-      lowest = min(start_z, @position().z)
-      @lowest_travel = min(@lowest_travel else lowest, lowest)
+      @record_travel(min(start_z, @position().z))
     }
     :aspirate(volume) => {
       if @held + volume > @capacity { fail :pipette_full }
@@ -144,6 +157,10 @@ fn SimulatedHandler.carry_out(edit self, command: Command) fails Rejection {
 fn SimulatedHandler.move(edit self, to: Position) {
   @commanded = to
   @offset = shifted(@offset, @drift)
+}
+
+fn SimulatedHandler.record_travel(edit self, z: Millimeters) {
+  @lowest_travel = min(@lowest_travel else z, z)
 }
 
 fn SimulatedHandler.reply(edit self, sequence: u32, message: Message, delay: Duration) {

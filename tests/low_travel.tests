@@ -73,3 +73,22 @@ test "a low report with another command's number stops nothing, even during trav
 
   expect handler.position() == source and handler.steps_done == 1
 }
+
+test "low reports for the Z commands on either side of the travel stop nothing" {
+  var handler = liquid_handler.connect(bench)
+  Serial.report_position(at(20, 40, 30), after: 2)
+  with Serial = ReportingLine { position: at(0, 0, 30), offset: -1 } { handler.move_to(source) }
+  expect handler.position() == source and handler.steps_done == 1
+}
+
+test "one low report among high ones stops the run at once, even if no acknowledgement follows" {
+  var handler = liquid_handler.connect(bench)
+  for position in [at(5, 10, 80), at(10, 20, 79.999), at(15, 30, 80.1)] {
+    Serial.report_position(position, after: 1)
+  }
+
+  if each(true, false) { Serial.drop_acknowledgement(after: 1) }
+  start = Clock.monotonic()
+  expect handler.move_to(source) fails Stopped { cause: :low_travel(at(10, 20, 79.999)), .. }
+  expect Serial.commands.last() == :move_xy(20, 40) and Clock.monotonic() - start < 1s
+}

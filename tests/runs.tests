@@ -19,12 +19,13 @@ fn check_traffic() {
   // A run begins when its hello is acknowledged. Until then, a script still has the earlier one.
   var reader = FrameReader.new(), hello: u32? = none, awaited: u32? = none
   var goal = at(0, 0, 0), acknowledged = at(0, 0, 0)
+  var is_traveling = false, has_traveled_low = false
   for (_, bytes) in traffic.sorted_by(entry => entry.0) {
     if Request.decode(bytes) is some(request) {
       hello = if request.command == :hello { request.sequence } else { none }
       if hello is not none { continue }
 
-      expect awaited is none
+      expect awaited is none and not has_traveled_low
       expect (acknowledged.x - goal.x).abs() <= 0.1
       expect (acknowledged.y - goal.y).abs() <= 0.1
       expect (acknowledged.z - goal.z).abs() <= 0.1
@@ -37,15 +38,20 @@ fn check_traffic() {
       }
 
       awaited = request.sequence
+      is_traveling = request.command is :move_xy(_, _)
       continue
     }
 
     reader.push(bytes)
     while reader.next() is some(frame) {
       Reply { sequence, message } = Reply.decode(frame) else continue
+      if is_traveling and sequence == awaited and message is :position(passing) and passing.z < 80 {
+        has_traveled_low = true
+      }
+
       :acknowledged(position) = message else continue
       if sequence != (hello else awaited) { continue }
-      if hello is not none { goal = position }
+      if hello is not none { (goal, has_traveled_low) = (position, false) }
       (acknowledged, hello, awaited) = (position, none, none)
     }
   }
@@ -82,6 +88,7 @@ type Action =
   | drift(Slip, Slip, Slip)
   | lag(is_too_long: Bool)
   | drop_acknowledgement(Bool)
+  | report(Height, is_later: Bool)
   | noise(List<u8>)
   | reconnect
 
@@ -97,6 +104,8 @@ test "the rules hold for a script that ignores every failure" (actions: List<Act
       :lag(is_too_long) => Serial.lag = if is_too_long { 300ms } else { 100ms }
       :drop_acknowledgement(is_later) =>
         Serial.drop_acknowledgement(after: if is_later { 1 } else { 0 })
+      :report(z, is_later) =>
+        Serial.report_position(at(1, 2, z.mm), after: if is_later { 1 } else { 0 })
       :noise(bytes) => Serial.inject(bytes)
       :reconnect => handler = liquid_handler.connect(bench, timeout: 200ms) catch _ { continue }
     }

@@ -32,6 +32,17 @@ test "a move gets a position report and then an acknowledgement" {
   expect Serial.lowest_travel == 50
 }
 
+test "a position that's asked for is reported during its command, and counts only as travel" {
+  Serial.report_position(at(0, 0, 7), after: 1)
+  Serial.report_position(at(1, 1, 30), after: 2)
+  Serial.report_position(at(1, 2, 40), after: 2)
+  expect ask(1, :hello).size == 2
+  expect ask(2, :move_z(50))[1..] == [:position(at(0, 0, 7)), :acknowledged(at(0, 0, 50))]
+  expect ask(3, :move_xy(1, 2))[1..]
+    == [:position(at(1, 1, 30)), :position(at(1, 2, 40)), :acknowledged(at(1, 2, 50))]
+  expect Serial.lowest_travel == 30
+}
+
 test "lag holds back the acknowledgement" {
   Serial.lag = 900ms
   expect ask(1, :hello).last() == :acknowledged(at(0, 0, 0))
