@@ -1,10 +1,7 @@
 # Notes
 
 ## Open questions
-- **Should the arm's position be checked just before liquid moves?** An arm that's knocked 9 mm while idle dispenses into the next well, and only then does the run stop. That meets the spec, which goes by the last acknowledgement. A check would cost another command for each transfer.
-- **Should a second program be kept off the line?** The demo's provider doesn't lock the device. So a second program's hello stops the first run partway, and the second goes on with whatever the pipette holds.
-- **Should a lost acknowledgement be retried?** The spec lets a command go out only after the previous move was acknowledged, and a repeat or a position query would be such a command. So nothing is ever sent again: the run stops, and the report says that the command may have been carried out.
-- **Should a stopped run send an emergency stop or lift the arm?** For the same reason it sends nothing. A move that's already under way may still finish.
+None.
 
 ## Rules that must always hold
 1. The arm never travels sideways while it's low. No command that moves X or Y is sent unless the last acknowledged Z is at or above the safe height.

@@ -47,11 +47,17 @@ fn transfer() {
 A call fails in one of three ways, and each prints as a sentence.
 - `OutsideDeck`: nothing was sent, and the run can go on.
 - `NoMoveYet`: an aspiration or a dispense, even of nothing, came before this run had a move confirmed. Nothing was sent, and the run can go on.
-- `Stopped`: the arm was off target or reported traveling low, no acknowledgement came, the handler rejected the command, the line failed, the task was canceled, or `connect` found the arm above and outside the deck. Every later call fails with the same report. Nothing is retried, and there's no emergency stop. The report says whether liquid did move, or may have. See to the handler, and then `connect` again. That needs no restart, even if the line lost the end of a command.
+- `Stopped`: the arm was off target or reported traveling low, no acknowledgement came, the handler rejected the command, the line failed, the task was canceled, or `connect` found the arm above and outside the deck. Every later call fails with the same report. The report says whether liquid did move, or may have. See to the handler, and then `connect` again. That needs no restart, even if the line lost the end of a command.
 
 Every command after connecting counts as a side effect, so by default `backoff.retry` won't repeat a script that has sent one. `backoff.retry_any_failure` would, and could dispense twice.
 
 The package reaches the device through its `Serial` port, which your program provides and opens. Copy [src/demo/device.stet](src/demo/device.stet), change its import to `lab/liquid_handler`, and call your script as [src/demo/main.stet](src/demo/main.stet) does.
+
+## Limits
+- A command is never sent again after a lost acknowledgement. The run stops, and its report says that the command may have been carried out.
+- A stopped run sends no emergency stop, and doesn't lift the arm. A move that's under way may still finish.
+- There's no extra check of the position before liquid moves. An arm that's knocked while idle takes its next command, even a dispense, before the run stops.
+- Keeping a second program off the device is your job, and the demo's provider doesn't lock it. A second program's hello stops the first run partway, and the second goes on with whatever the pipette holds.
 
 ## Test a script
 A test that says `with liquid_handler` gets a simulated handler, and reaches it as `Serial`. Time is simulated, so lag and timeouts cost nothing.
@@ -110,7 +116,7 @@ These hold within one run, for any script and whatever the line answers.
 
 ## Where the proofs stop
 - They're about the bytes that the package writes and reads. They can't stop a program from using `Serial` itself, or a handler from misreporting its position.
-- They go by the last acknowledgement. An arm that's knocked while idle takes its next command, even a dispense, before the run stops.
+- They go by the last acknowledgement, and not by where the arm has been knocked since.
 - Low travel is only noticed if the handler reports it, and that report arrives undamaged.
 - They start afresh at each `connect`, which accepts an arm that's outside the deck if it isn't above the top. The first move lifts it where it stands, and brings it in.
 - They don't cover when the handler acts. A command that reached it whole may still be under way when you connect again.
@@ -122,6 +128,7 @@ These hold within one run, for any script and whatever the line answers.
 - That wire_format.stet and the checksum match PROTOCOL.md, against a frame of each kind that was made in Python.
 - That the checksum catches damage: any one or two bits, and samples of a changed byte.
 - That no reply is lost between the line and the frame reader, and so that a sound handler finishes a script. That's compared with a plain model, on generated decks and steps.
+- That `connect` succeeds straight after a cut command, on the simulated handler and on the demo's stand-in.
 - That a timeout is noticed within 100 ms, and that a write that hangs is given up after 5 s.
 - The words of the reports and refusals, whether a failed read or write is blamed on the line or on a cancel, and where a report says that the arm was last seen.
 - That `backoff.retry` doesn't repeat a script that has sent a command after connecting.
