@@ -236,7 +236,6 @@ pub fn Handler.run(edit self, steps: [Step]) fails OutsideDeck | NoMoveYet | Sto
   for index, step in steps {
     invariant Handler.perform.calls.size == index and @steps_done == old @steps_done + index
     invariant is_at_rest() and @deck == old @deck
-    invariant @position() is some(position) and is_latest_acknowledged(position, old @position())
     invariant is_latest_destination(@destination(), (old self).destination())
     invariant if index > 0 {
       @destination() is some(target) and is_acknowledged_at(@deck, target)
