@@ -118,7 +118,7 @@ These hold within one run, for any script and whatever the line answers.
 - They're about the bytes that the package writes and reads. They can't stop a program from using `Serial` itself, or a handler from misreporting its position.
 - They go by the last acknowledgement, and not by where the arm has been knocked since.
 - Low travel is only noticed if the handler reports it, and that report arrives undamaged.
-- They start afresh at each `connect`, which accepts an arm that's outside the deck if it isn't above the top. The first move lifts it where it stands, and brings it in.
+- They start afresh at each `connect`, which accepts an arm that's outside the deck unless it's also too high. The first move takes it to the travel height where it stands, and brings it in.
 - They don't cover when the handler acts. A command that reached it whole may still be under way when you connect again.
 - What a handler makes of a hello is proved of this package's frame reader, which the simulated handler uses. Real firmware has to keep to PROTOCOL.md.
 - They judge frames by [wire_format.stet](wire_format.stet), a transcription of PROTOCOL.md, and take the checksum from Stet's CRC-32.
