@@ -1,7 +1,7 @@
 # Notes
 
 ## Open questions
-None.
+- What should a layout do if it gives one well two different starting volumes, as "B3" and "B03" could? The ticket doesn't say. It's refused, since a guess could overdraw or overfill the well.
 
 ## Rules that must always hold
 1. The arm never travels sideways while it's low. No command that moves X or Y is sent unless the last acknowledged Z is at or above the safe height.
@@ -16,6 +16,9 @@ None.
 10. Liquid moves only at a position that this run's script asked for, going by the last acknowledgement.
 11. The arm is never told to go down by more than the tolerance while it's more than the tolerance outside the deck in X or Y.
 12. Once the handler has reported low travel, the run sends nothing more.
+13. The tip is never sent into labware, even if it stops a whole tolerance off target.
+14. No command overdraws or overfills a well or the pipette, going by the layout.
+15. Unless one is unknown, the volumes add up to what the run began with.
 
 ## Other rules
 - The deck limits and the tolerance include their ends. One tolerance applies to each axis separately.
@@ -30,4 +33,12 @@ None.
 - If the caller's own deadline passes during a write, the report blames the line, and not a cancel.
 - A stopped run's report comes before any refusal, and a target outside the deck comes before liquid that's too early. A move to where the arm already is counts as the run's first move.
 - A refusal or a miss names the first axis that's at fault, in the order X, Y, Z.
-- The package doesn't track how much the pipette holds. The handler rejects too large a volume, and that stops the run.
+- Without a layout, the package doesn't track how much the pipette holds, and it reads as unknown. The handler rejects too large a volume, and that stops the run.
+- A layout's refusal gives its first fault: the pipette's, and then each piece's in order. Names are compared exactly, and case matters.
+- An opening's widths are more than zero. A piece with one column ignores its spacing in X, and one with one row its spacing in Y. Any other spacing has to be more than the opening's width.
+- Labware may reach outside the deck, but a move to a well out there is refused as outside the deck. If a move's height takes its Z beyond a frame's range, that refusal shows the end of the range.
+- A well's number may have any number of leading zeros. A refusal prints a known well without them.
+- In a list, a target outside the deck, named or not, and then liquid that's too early, come before the layout's refusals, whichever step they're at. Those two have no step number, and nor has the refusal of a single call.
+- A target that's within tolerance of two pieces' solids is refused as inside the first in the layout.
+- Every rejection but a hardware fault means that no liquid moved. After any other stop on an aspiration or a dispense, even of nothing, the pipette and that well read as unknown.
+- Each run starts from its own layout's volumes, whatever an earlier run moved.
