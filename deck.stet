@@ -7,8 +7,11 @@ must only panic explicitly
 // A length to the micrometer. The range is that of a frame's 32-bit field.
 pub type Millimeters = Decimal(3) where -2_147_483.648 <= it <= 2_147_483.647
 
-// A volume to the nanoliter. The upper limit is that of a frame's 32-bit field.
-pub type Microliters = Decimal(3) where 0 <= it <= 2_147_483.647
+// What a well or a pipette holds, in microliters, to the nanoliter.
+pub type Volume = Decimal(3) where it >= 0
+
+// A volume that one command can move. The upper limit is that of a frame's 32-bit field.
+pub type Microliters = Volume where it <= 2_147_483.647
 
 // Where the pipette's tip is. Z grows upward.
 pub data Position { x: Millimeters, y: Millimeters, z: Millimeters }

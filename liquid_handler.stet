@@ -10,16 +10,24 @@ must only panic explicitly
 
 import ./arm { Arm, Sent, is_within_limits }
 import ./deck
+import ./labware
+import ./layout { check_layout }
 import ./link { Link, is_idle }
 import ./protocol { Command }
 import ./report
 
 pub type Millimeters = deck.Millimeters
 pub type Microliters = deck.Microliters
+pub type Volume = deck.Volume
 pub type Position = deck.Position
 pub type Axis = deck.Axis
 pub type Deck = deck.Deck
 pub type Stopped = report.Stopped
+pub type Point = labware.Point
+pub type Opening = labware.Opening
+pub type Piece = labware.Piece
+pub type Layout = layout.Layout
+pub type BadLayout = layout.BadLayout
 
 // The serial line to one handler. Your program provides it, as the demo does for a real device.
 pub port Serial {
@@ -122,17 +130,20 @@ pub unique type Handler {
   }
 
 // Starts a run, and moves nothing. `timeout` is how long each command may take.
-pub fn connect(deck: Deck, timeout: Duration = 30s) -> Handler fails Stopped
-    uses Serial, Clock, Random {
+pub fn connect(deck: Deck, timeout: Duration = 30s, layout: Layout? = none) -> Handler
+    fails BadLayout | Stopped uses Serial, Clock, Random {
   claim before Arm.connect(_, limit) { limit == timeout }
 
-  // The hello is tried once, and connecting fails only with that attempt's report.
-  claim Arm.connect.calls.size == 1
+  // Unless the layout is refused, the hello is tried once, and connecting fails only with that
+  // attempt's report.
+  claim Arm.connect.calls.size == if fails BadLayout(_) { 0 } else { 1 }
+  claim if fails BadLayout(_) { layout is not none and Serial.write never called }
   claim if fails Stopped(report) { Arm.connect failed report }
   claim if succeeds {
     result.deck == deck and result.steps_done == 0 and result.stop is none
   }
 
+  if layout is some(given) { check_layout(given, deck) }
   Handler { deck, arm: Arm.connect(deck, timeout) }
 }
 
