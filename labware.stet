@@ -4,7 +4,7 @@ pub module
 
 must only panic explicitly
 
-import ./deck { Millimeters, Volume }
+import ./deck { Millimeters, Position, Volume }
 
 pub data Point { x: Millimeters, y: Millimeters }
 
@@ -38,11 +38,29 @@ internal data Cell { row: Row, column: Column }
 type Row = Int where 0 <= it < 26
 type Column = Int where 0 <= it < 48
 
+internal fn Cell.name(self) -> Text { "{Char(u8('A' + @row))}{@column + 1}" }
+
 // Finds a well by its name, such as B3 or B03.
 internal fn Piece.cell_named(self, name: Str) -> Cell? {
   row = Int(try name.bytes.first()) - Int('A')
   number = try name.bytes[1..].parse_digits(10)
   if 0 <= row < @rows and 1 <= number <= @columns { Cell { row, column: number - 1 } } else { none }
+}
+
+// Finds the well whose opening the position is at least `margin` inside, at any height.
+internal fn Piece.cell_around(self, position: Position, margin: Millimeters) -> Cell? {
+  column = try @along_x().index_around(position.x, margin)
+  row = try @along_y().index_around(position.y, margin)
+  Cell { row, column }
+}
+
+// Whether any point within the tolerance of the target is inside the solid, and not just on it.
+internal fn Piece.could_be_hit(self, target: Position, tolerance: Millimeters) -> Bool {
+  lowest = target.z - tolerance
+  lowest < @top
+    and @min.x - tolerance < target.x < @max.x + tolerance
+    and @min.y - tolerance < target.y < @max.y + tolerance
+    and (lowest < @floor or @cell_around(target, tolerance) is none)
 }
 
 // A piece as it looks along X or along Y, in micrometers. Its box runs from `low` to `high`.
@@ -84,6 +102,14 @@ internal fn Profile.has_walls_between_wells(self) -> Bool { @count == 1 or @spac
 // Distances are doubled, since half of an odd width isn't a whole number of micrometers.
 internal fn Profile.has_outer_walls(self) -> Bool {
   2 * (@center(0) - @low) > @width and 2 * (@high - @center(@count - 1)) > @width
+}
+
+fn Profile.index_around(self, at: Millimeters, margin: Millimeters) -> Column? {
+  for index in 0..@count {
+    if 2 * ((at.units - @center(index)).abs() + margin.units) <= @width { return index }
+  }
+
+  none
 }
 
 // Whether the two boxes touch or overlap.

@@ -11,10 +11,12 @@ must only panic explicitly
 import ./arm { Arm, Sent, is_within_limits }
 import ./deck
 import ./labware
-import ./layout { check_layout }
+import ./layout
 import ./link { Link, is_idle }
 import ./protocol { Command }
+import ./refusal
 import ./report
+import ./worktable { Worktable }
 
 pub type Millimeters = deck.Millimeters
 pub type Microliters = deck.Microliters
@@ -28,6 +30,8 @@ pub type Opening = labware.Opening
 pub type Piece = labware.Piece
 pub type Layout = layout.Layout
 pub type BadLayout = layout.BadLayout
+pub type Refused = refusal.Refused
+pub type Site = refusal.Site
 
 // The serial line to one handler. Your program provides it, as the demo does for a real device.
 pub port Serial {
@@ -79,6 +83,7 @@ pub unique type Handler {
   pub readonly steps_done: Int = 0,  // the moves, aspirations and dispenses that were confirmed
   pub readonly stop: Stopped? = none,
   arm: Arm?,
+  worktable: Worktable?,  // if the run has a layout
 }
   claim (@arm is none) == (@stop is not none)
   claim if @arm is some(arm) { arm.deck == @deck }
@@ -143,15 +148,15 @@ pub fn connect(deck: Deck, timeout: Duration = 30s, layout: Layout? = none) -> H
     result.deck == deck and result.steps_done == 0 and result.stop is none
   }
 
-  if layout is some(given) { check_layout(given, deck) }
-  Handler { deck, arm: Arm.connect(deck, timeout) }
+  worktable: Worktable? = if layout is some(given) { Worktable.new(given, deck) } else { none }
+  Handler { deck, arm: Arm.connect(deck, timeout), worktable }
 }
 
 // Returns the last acknowledged position, or none once the run has stopped.
 pub fn Handler.position(self) -> Position? { @arm?.acknowledged }
 
 // Moves the tip to the target. If X or Y has to change, it goes up, across and then down.
-pub fn Handler.move_to(edit self, target: Position) fails OutsideDeck | Stopped
+pub fn Handler.move_to(edit self, target: Position) fails OutsideDeck | Refused | Stopped
     uses Serial, Clock, tasks {
   claim if not (old @deck).allows(target) { fails and Serial.write never called }
   claim (fails OutsideDeck) == (old @stop is none and not (old @deck).allows(target))
@@ -172,6 +177,10 @@ pub fn Handler.move_to(edit self, target: Position) fails OutsideDeck | Stopped
 
   if @stop is some(stopped) { fail stopped }
   check_target(@deck, target)
+  if @worktable is some(table) {
+    table.check_move(target) catch reason { fail Refused { reason } }
+  }
+
   @perform(:move_to(target))
 }
 
@@ -205,7 +214,7 @@ pub fn Handler.dispense(edit self, volume: Microliters) fails NoMoveYet | Stoppe
 
 // Takes the steps in order. The whole list is checked before the first step, so that a mistake near
 // the end doesn't leave a plate half done.
-pub fn Handler.run(edit self, steps: [Step]) fails OutsideDeck | NoMoveYet | Stopped
+pub fn Handler.run(edit self, steps: [Step]) fails OutsideDeck | NoMoveYet | Refused | Stopped
     uses Serial, Clock, tasks {
   spec is_safe = every step in steps { is_allowed(old @deck, step) }
   claim if not is_safe { fails and Serial.write never called }
@@ -243,6 +252,11 @@ pub fn Handler.run(edit self, steps: [Step]) fails OutsideDeck | NoMoveYet | Sto
   }
 
   if steps.first() is some(:aspirate(_) | :dispense(_)) { @check_has_moved() }
+  for index, step in steps {
+    if step is :move_to(target) and @worktable is some(table) {
+      table.check_move(target) catch reason { fail Refused { step: index + 1, reason } }
+    }
+  }
 
   for index, step in steps {
     invariant Handler.perform.calls.size == index and @steps_done == old @steps_done + index
