@@ -47,6 +47,13 @@ internal fn Piece.cell_named(self, name: Str) -> Cell? {
   if 0 <= row < @rows and 1 <= number <= @columns { Cell { row, column: number - 1 } } else { none }
 }
 
+// Returns the middle of a well's floor.
+internal fn Piece.bottom_of(self, cell: Cell) -> Position {
+  x = Millimeters.of(@a1.x + @spacing.x * cell.column) else panic("a well is inside its box")
+  y = Millimeters.of(@a1.y + @spacing.y * cell.row) else panic("a well is inside its box")
+  Position { x, y, z: @floor }
+}
+
 // Finds the well whose opening the position is at least `margin` inside, at any height.
 internal fn Piece.cell_around(self, position: Position, margin: Millimeters) -> Cell? {
   column = try @along_x().index_around(position.x, margin)

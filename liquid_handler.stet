@@ -14,9 +14,9 @@ import ./labware
 import ./layout
 import ./link { Link, is_idle }
 import ./protocol { Command }
-import ./refusal
+import ./refusal { Reason }
 import ./report
-import ./worktable { Worktable }
+import ./worktable { Action, Worktable }
 
 pub type Millimeters = deck.Millimeters
 pub type Microliters = deck.Microliters
@@ -74,7 +74,15 @@ claim never uses Serial.read except [Link.await_acknowledgement]
 claim never uses Link.await_acknowledgement except [Arm.connect, Sent.confirm]
 claim never uses Arm.connect except [connect]
 
-pub type Step = move_to(Position) | aspirate(Microliters) | dispense(Microliters)
+pub type Step =
+  | move_to(Position)
+  | move_to_well(piece: Text, well: Text)
+  | move_to_well_at(piece: Text, well: Text, height: Millimeters)
+  | aspirate(Microliters)
+  | dispense(Microliters)
+
+// How far above a well's floor a move goes, unless it says.
+const default_height: Millimeters = 1
 
 // One run on a handler. Once it has stopped, every call fails with the same report and sends
 // nothing. To go on, see to the handler and connect again.
@@ -184,6 +192,14 @@ pub fn Handler.move_to(edit self, target: Position) fails OutsideDeck | Refused 
   @perform(:move_to(target))
 }
 
+// Moves the tip to the center of a well such as "B3", at `height` above its floor.
+pub fn Handler.move_to_well(edit self, piece: Str, well: Str, height: Millimeters = default_height)
+    fails OutsideDeck | Refused | Stopped uses Serial, Clock, tasks {
+  if @stop is some(stopped) { fail stopped }
+  target = @target_in(piece, well, height) catch Reason(reason) { fail Refused { reason } }
+  @move_to(target)
+}
+
 // Draws liquid where the latest move left the tip.
 pub fn Handler.aspirate(edit self, volume: Microliters) fails NoMoveYet | Stopped
     uses Serial, Clock, tasks {
@@ -216,15 +232,17 @@ pub fn Handler.dispense(edit self, volume: Microliters) fails NoMoveYet | Stoppe
 // the end doesn't leave a plate half done.
 pub fn Handler.run(edit self, steps: [Step]) fails OutsideDeck | NoMoveYet | Refused | Stopped
     uses Serial, Clock, tasks {
-  spec is_safe = every step in steps { is_allowed(old @deck, step) }
+  spec is_safe = every step in steps { not (old self).is_outside(step) }
   claim if not is_safe { fails and Serial.write never called }
   claim (fails OutsideDeck) == (old @stop is none and not is_safe)
   claim if fails OutsideDeck { @stop is none }
 
   // A refusal is about the first target that's outside.
   claim if fails OutsideDeck(refusal) {
-    steps.first_where(step => not is_allowed(old @deck, step)) == :move_to(refusal.target)
-      and is_accurate(refusal, old @deck)
+    steps.first_where(step => (old self).is_outside(step)) is some(step)
+      and if (old self).meaning_of(step) is some(action) {
+        action == :move_to(refusal.target) and is_accurate(refusal, old @deck)
+      }
   }
 
   // Failing that, a run's first step is refused unless it's a move.
@@ -234,7 +252,10 @@ pub fn Handler.run(edit self, steps: [Step]) fails OutsideDeck | NoMoveYet | Ref
 
   // The steps are taken once each and in order, and nothing else is sent. Success means that all of
   // them were confirmed.
-  claim before Handler.perform(_, step) { step == steps.get(Handler.perform.calls.size) }
+  claim before Handler.perform(_, action) {
+    steps.get(Handler.perform.calls.size) is some(step) and action == (old self).meaning_of(step)
+  }
+
   claim before Handler.perform(_, _) { Handler.perform never failed }
   claim if succeeds {
     Handler.perform.calls.size == steps.size and Handler.perform never failed
@@ -247,18 +268,15 @@ pub fn Handler.run(edit self, steps: [Step]) fails OutsideDeck | NoMoveYet | Ref
     == old @steps_done + Handler.perform.calls.size - if Handler.perform failed { 1 } else { 0 }
 
   if @stop is some(stopped) { fail stopped }
+
+  // Every target is held to the deck's limits first. An unknown well is refused later, in its turn.
   for step in steps {
-    if step is :move_to(target) { check_target(@deck, target) }
+    _ = @action_for(step) catch Reason(_) { continue }
   }
 
   if steps.first() is some(:aspirate(_) | :dispense(_)) { @check_has_moved() }
-  for index, step in steps {
-    if step is :move_to(target) and @worktable is some(table) {
-      table.check_move(target) catch reason { fail Refused { step: index + 1, reason } }
-    }
-  }
 
-  for index, step in steps {
+  for index, action in @plan(steps) {
     invariant Handler.perform.calls.size == index and @steps_done == old @steps_done + index
     invariant is_at_rest() and @deck == old @deck
     invariant is_latest_destination(@destination(), (old self).destination())
@@ -266,8 +284,53 @@ pub fn Handler.run(edit self, steps: [Step]) fails OutsideDeck | NoMoveYet | Ref
       @destination() is some(target) and is_acknowledged_at(@deck, target)
     }
 
-    @perform(step)
+    @perform(action)
   }
+}
+
+// Returns what each step comes to, or refuses the first that doesn't fit the layout.
+fn Handler.plan(self, steps: [Step]) -> List<Action> fails OutsideDeck | Refused {
+  var actions = List<Action>()
+  for index, step in steps {
+    {
+      action = @action_for(step)
+      if action is :move_to(target) and @worktable is some(table) { table.check_move(target) }
+      actions.push(action)
+    } catch Reason(reason) {
+      fail Refused { step: index + 1, reason }
+    }
+  }
+
+  actions
+}
+
+// Looks up a step's well, if it names one, and holds its target to the deck's limits.
+fn Handler.action_for(self, step: Step) -> Action fails OutsideDeck | Reason {
+  match step {
+    :move_to(target) => {
+      check_target(@deck, target)
+      :move_to(target)
+    }
+    :move_to_well(piece, well) => :move_to(@target_in(piece, well, default_height))
+    :move_to_well_at(piece, well, height) => :move_to(@target_in(piece, well, height))
+    :aspirate(volume) => :aspirate(volume)
+    :dispense(volume) => :dispense(volume)
+  }
+}
+
+fn Handler.target_in(self, piece: Str, well: Str, height: Millimeters) -> Position
+    fails OutsideDeck | Reason {
+  bottom = @worktable?.bottom_of(piece, well) else fail Reason.unknown_well(piece, well)
+
+  // A Z that's beyond a frame's range is outside any deck, and its refusal shows the range's end.
+  z = bottom.z + height
+  target = Position { ..bottom, z: z.clamp(-2_147_483.648, 2_147_483.647) }
+  check_target(@deck, target)
+  if target.z != z {
+    fail OutsideDeck { target, axis: :z, min: @deck.min.z, max: @deck.max.z }
+  }
+
+  target
 }
 
 // A run's first step has to be a move, so one has been confirmed if any step has.
@@ -276,7 +339,7 @@ fn Handler.check_has_moved(self) fails NoMoveYet | Stopped {
   if @steps_done == 0 { fail NoMoveYet {} }
 }
 
-fn Handler.perform(edit self, step: Step) fails Stopped {
+fn Handler.perform(edit self, step: Action) fails Stopped {
   proved require is_allowed(@deck, step)
   proved require step is :move_to(_) or @steps_done > 0
 
@@ -337,7 +400,7 @@ fn Handler.perform(edit self, step: Step) fails Stopped {
   @steps_done += 1
 }
 
-fn carry_out(take arm: Arm, step: Step) -> Arm fails Stopped {
+fn carry_out(take arm: Arm, step: Action) -> Arm fails Stopped {
   proved require is_allowed(arm.deck, step)
 
   match step {
@@ -368,7 +431,7 @@ fn travel(take start: Arm, target: Position) -> Arm fails Stopped {
 }
 
 // The commands that a step takes, from wherever the arm was last told to be.
-spec fn Handler.commands_for(self, step: Step) -> [Command] {
+spec fn Handler.commands_for(self, step: Action) -> [Command] {
   from = @arm?.target else return []
   match step {
     :move_to(to) if to.x == from.x and to.y == from.y => [:move_z(to.z)]
@@ -424,8 +487,34 @@ spec fn is_at_rest() -> Bool {
   is_idle() and not (last Link.transmit(_, command) returned _ and command is :move_xy(_, _))
 }
 
-spec fn is_allowed(deck: Deck, step: Step) -> Bool {
+spec fn is_allowed(deck: Deck, step: Action) -> Bool {
   if step is :move_to(target) { deck.allows(target) } else { true }
+}
+
+// The action that a step asks for, or none if it names a well that isn't known, or a height that no
+// position has.
+spec fn Handler.meaning_of(self, step: Step) -> Action? {
+  match step {
+    :move_to(target) => :move_to(target)
+    :move_to_well(piece, well) => :move_to(try @place_in(piece, well, 1))
+    :move_to_well_at(piece, well, height) => :move_to(try @place_in(piece, well, height))
+    :aspirate(volume) => :aspirate(volume)
+    :dispense(volume) => :dispense(volume)
+  }
+}
+
+spec fn Handler.place_in(self, piece: Str, well: Str, height: Millimeters) -> Position? {
+  bottom = try @worktable?.bottom_of(piece, well)
+  Position { ..bottom, z: try Millimeters.of(bottom.z + height) }
+}
+
+spec fn Handler.is_outside(self, step: Step) -> Bool {
+  if @meaning_of(step) is some(action) {
+    not is_allowed(@deck, action)
+  } else {
+    step is :move_to_well(piece, well) | :move_to_well_at(piece, well, _)
+      and @worktable?.bottom_of(piece, well) is not none
+  }
 }
 
 // The refusal names the first axis that's outside, and that axis's own limits.

@@ -12,7 +12,9 @@ pub data Refused {
   reason: Reason,
 }
 
-pub type Reason = | inside_labware(target: Position, site: Site)
+pub type Reason =
+  | unknown_well(piece: Text, well: Text)  // The run has no such piece, or the piece no such well.
+  | inside_labware(target: Position, site: Site)
 
 // A piece, and the well whose opening is at the same X and Y, if any.
 pub data Site { piece: Text, well: Text? }
@@ -26,6 +28,7 @@ pub Site is Shown {
 pub Refused is Shown {
   fn text(self) -> LogLine {
     why: LogLine = match @reason {
+      :unknown_well(piece, well) => "this run knows of no well {well} in a piece named {piece}"
       :inside_labware(target, site) => "a move to {target} could hit {site}"
     }
 

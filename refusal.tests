@@ -9,3 +9,6 @@ expect sentence(:inside_labware(at(1, 2, 3), b3))
 
 expect "{Refused { step: 2, reason: :inside_labware(at(1, 2, 3), Site { ..b3, well: none }) }}"
   == "Step 2 was refused, because a move to (1.000, 2.000, 3.000) could hit the piece plate."
+
+expect sentence(:unknown_well("rack", "A1"))
+  == "The call was refused, because this run knows of no well A1 in a piece named rack."
