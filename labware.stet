@@ -54,6 +54,11 @@ internal fn Piece.bottom_of(self, cell: Cell) -> Position {
   Position { x, y, z: @floor }
 }
 
+// Whether the position is within the box in X and Y.
+internal fn Piece.is_under(self, position: Position) -> Bool {
+  @min.x <= position.x <= @max.x and @min.y <= position.y <= @max.y
+}
+
 // Finds the well whose opening the position is at least `margin` inside, at any height.
 internal fn Piece.cell_around(self, position: Position, margin: Millimeters) -> Cell? {
   column = try @along_x().index_around(position.x, margin)

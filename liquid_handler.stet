@@ -163,6 +163,18 @@ pub fn connect(deck: Deck, timeout: Duration = 30s, layout: Layout? = none) -> H
 // Returns the last acknowledged position, or none once the run has stopped.
 pub fn Handler.position(self) -> Position? { @arm?.acknowledged }
 
+// Returns what the pipette holds after the confirmed steps, or none if that's unknown.
+pub fn Handler.pipette_volume(self) -> Volume? { @worktable?.pipette }
+
+// The same for a well. It fails if the layout has no such well.
+pub fn Handler.well_volume(self, piece: Str, well: Str) -> Volume? fails Refused {
+  if @worktable is some(table) and table.well_named(piece, well) is some(found) {
+    return table.volume_of(found)
+  }
+
+  fail Refused { reason: :unknown_well(piece, well) }
+}
+
 // Moves the tip to the target. If X or Y has to change, it goes up, across and then down.
 pub fn Handler.move_to(edit self, target: Position) fails OutsideDeck | Refused | Stopped
     uses Serial, Clock, tasks {
@@ -185,10 +197,7 @@ pub fn Handler.move_to(edit self, target: Position) fails OutsideDeck | Refused 
 
   if @stop is some(stopped) { fail stopped }
   check_target(@deck, target)
-  if @worktable is some(table) {
-    table.check_move(target) catch reason { fail Refused { reason } }
-  }
-
+  @check_layout_allows(:move_to(target))
   @perform(:move_to(target))
 }
 
@@ -201,7 +210,7 @@ pub fn Handler.move_to_well(edit self, piece: Str, well: Str, height: Millimeter
 }
 
 // Draws liquid where the latest move left the tip.
-pub fn Handler.aspirate(edit self, volume: Microliters) fails NoMoveYet | Stopped
+pub fn Handler.aspirate(edit self, volume: Microliters) fails NoMoveYet | Refused | Stopped
     uses Serial, Clock, tasks {
   claim (fails NoMoveYet) == (old @stop is none and old @steps_done == 0)
   claim if fails NoMoveYet { Serial.write never called }
@@ -211,11 +220,12 @@ pub fn Handler.aspirate(edit self, volume: Microliters) fails NoMoveYet | Stoppe
   claim @steps_done == old @steps_done + if succeeds { 1 } else { 0 }
 
   @check_has_moved()
+  @check_layout_allows(:aspirate(volume))
   @perform(:aspirate(volume))
 }
 
 // Releases liquid where the latest move left the tip.
-pub fn Handler.dispense(edit self, volume: Microliters) fails NoMoveYet | Stopped
+pub fn Handler.dispense(edit self, volume: Microliters) fails NoMoveYet | Refused | Stopped
     uses Serial, Clock, tasks {
   claim (fails NoMoveYet) == (old @stop is none and old @steps_done == 0)
   claim if fails NoMoveYet { Serial.write never called }
@@ -225,6 +235,7 @@ pub fn Handler.dispense(edit self, volume: Microliters) fails NoMoveYet | Stoppe
   claim @steps_done == old @steps_done + if succeeds { 1 } else { 0 }
 
   @check_has_moved()
+  @check_layout_allows(:dispense(volume))
   @perform(:dispense(volume))
 }
 
@@ -288,13 +299,18 @@ pub fn Handler.run(edit self, steps: [Step]) fails OutsideDeck | NoMoveYet | Ref
   }
 }
 
-// Returns what each step comes to, or refuses the first that doesn't fit the layout.
+// Returns what each step comes to, or refuses the first that doesn't fit the layout. The steps are
+// tried out on a copy, so that each meets what the earlier ones would leave.
 fn Handler.plan(self, steps: [Step]) -> List<Action> fails OutsideDeck | Refused {
-  var actions = List<Action>()
+  var actions = List<Action>(), trial = copy @worktable
   for index, step in steps {
     {
       action = @action_for(step)
-      if action is :move_to(target) and @worktable is some(table) { table.check_move(target) }
+      if edit trial is some(table) {
+        table.check(action)
+        table.record(action)
+      }
+
       actions.push(action)
     } catch Reason(reason) {
       fail Refused { step: index + 1, reason }
@@ -337,6 +353,12 @@ fn Handler.target_in(self, piece: Str, well: Str, height: Millimeters) -> Positi
 fn Handler.check_has_moved(self) fails NoMoveYet | Stopped {
   if @stop is some(stopped) { fail stopped }
   if @steps_done == 0 { fail NoMoveYet {} }
+}
+
+fn Handler.check_layout_allows(self, action: Action) fails Refused {
+  if @worktable is some(table) {
+    table.check(action) catch reason { fail Refused { reason } }
+  }
 }
 
 fn Handler.perform(edit self, step: Action) fails Stopped {
@@ -398,6 +420,7 @@ fn Handler.perform(edit self, step: Action) fails Stopped {
   }
 
   @steps_done += 1
+  if edit @worktable is some(table) { table.record(step) }
 }
 
 fn carry_out(take arm: Arm, step: Action) -> Arm fails Stopped {

@@ -4,7 +4,7 @@ pub module
 
 must only panic explicitly
 
-import ./deck { Position }
+import ./deck { Microliters, Position, Volume }
 
 // Nothing was sent, no volume changed, and the handler can still be used.
 pub data Refused {
@@ -15,6 +15,12 @@ pub data Refused {
 pub type Reason =
   | unknown_well(piece: Text, well: Text)  // The run has no such piece, or the piece no such well.
   | inside_labware(target: Position, site: Site)
+  | not_at_well(Site?)  // Liquid would have moved outside any well, but perhaps over a piece.
+  | above_well(Site)    // An aspiration's tip wasn't below the top.
+  | overdraws(vessel: Vessel, site: Site, asked: Microliters, held: Volume)
+  | overfills(vessel: Vessel, site: Site, asked: Microliters, room: Volume)
+
+pub type Vessel = well | pipette
 
 // A piece, and the well whose opening is at the same X and Y, if any.
 pub data Site { piece: Text, well: Text? }
@@ -30,6 +36,14 @@ pub Refused is Shown {
     why: LogLine = match @reason {
       :unknown_well(piece, well) => "this run knows of no well {well} in a piece named {piece}"
       :inside_labware(target, site) => "a move to {target} could hit {site}"
+      :not_at_well(none) => "liquid moves only at a well, and the tip isn't over any labware"
+      :not_at_well(some(site)) =>
+        "liquid moves only at a well, and the tip is over {site} but isn't safely within an opening"
+      :above_well(site) => "the tip has to be below the top of {site} to aspirate"
+      :overdraws(vessel, site, asked, held) =>
+        "at {site}, it takes {asked} µL from the {vessel.name}, which holds {held} µL"
+      :overfills(vessel, site, asked, room) =>
+        "at {site}, it puts {asked} µL into the {vessel.name}, which has room for {room} µL"
     }
 
     if @step is some(number) {

@@ -12,3 +12,23 @@ expect "{Refused { step: 2, reason: :inside_labware(at(1, 2, 3), Site { ..b3, we
 
 expect sentence(:unknown_well("rack", "A1"))
   == "The call was refused, because this run knows of no well A1 in a piece named rack."
+
+test "a refusal of liquid says where the tip is, and what's lacking" {
+  (reason, why): (Reason, Text) = each(
+    (:not_at_well(none), "liquid moves only at a well, and the tip isn't over any labware"),
+    (
+      :not_at_well(Site { ..b3, well: none }),
+      "liquid moves only at a well, and the tip is over the piece plate but isn't safely within an opening",
+    ),
+    (:above_well(b3), "the tip has to be below the top of well B3 of plate to aspirate"),
+    (
+      :overdraws(:pipette, b3, 50, 0),
+      "at well B3 of plate, it takes 50.000 µL from the pipette, which holds 0.000 µL",
+    ),
+    (
+      :overfills(:well, b3, 50, 20),
+      "at well B3 of plate, it puts 50.000 µL into the well, which has room for 20.000 µL",
+    ),
+  )
+  expect sentence(reason) == "The call was refused, because {why}."
+}

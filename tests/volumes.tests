@@ -1,0 +1,157 @@
+// Tests that liquid is counted, and moves only where and when the layout has it to move.
+
+import ../deck { Microliters, at, bench }
+import ../labware { Opening, Piece, plate, trough }
+import ../layout { Layout, layout_of, trough_and_plate }
+import ../liquid_handler { Handler, Refused, Serial, Site, Step }
+
+with liquid_handler
+
+fn start(layout: Layout = trough_and_plate) -> Handler {
+  liquid_handler.connect(bench, timeout: 200ms, layout: layout)
+}
+
+fn in_plate(well: Str) -> Site { Site { piece: "plate", well } }
+
+const in_trough = Site { piece: "trough", well: "A1" }
+
+// Draws from the trough, and puts 50 µL into each well of row A.
+fn row_list(drawn: Microliters) -> List<Step> {
+  var steps: List<Step> = [:move_to_well("trough", "A1"), :aspirate(drawn)]
+  for column in 1..=12 {
+    steps.append([:move_to_well("plate", "A{column}"), :dispense(50)])
+  }
+
+  steps
+}
+
+test "a row is filled, and every volume is counted" {
+  var handler = start()
+  handler.run(row_list(600))
+  expect handler.steps_done == 26
+  expect Serial.transfers.first() == :aspirated(600, at(20, 40, 3))
+  expect Serial.transfers.last() == :dispensed(50, at(213.38, 61.24, 4.5))
+  expect handler.well_volume("trough", "A1") == 1400 and handler.pipette_volume() == 0
+  for column in 1..=12 { expect handler.well_volume("plate", "A{column}") == 50 }
+  expect handler.well_volume("plate", "B1") == 0
+}
+
+test "a list that would run dry is refused whole, and the run can go on" {
+  var handler = start()
+  expect handler.run(row_list(550)) fails Refused {
+    step: 26,
+    reason: :overdraws(:pipette, in_plate("A12"), 50, 0),
+  }
+
+  expect Serial.commands == [:hello]
+  expect handler.well_volume("trough", "A1") == 2000 and handler.pipette_volume() == 0
+  expect handler.run(row_list(600)) succeeds
+}
+
+test "liquid moves only at a well, and only within what's held and what there's room for" {
+  var handler = start()
+  handler.move_to_well("trough", "A1")
+  handler.aspirate(400)
+  handler.move_to_well("plate", "A1")
+  handler.dispense(300)
+  expect handler.dispense(0.001) fails Refused {
+    step: none,
+    reason: :overfills(:well, in_plate("A1"), 0.001, 0),
+  }
+
+  handler.move_to(at(123.38, 61.24, 30))
+  handler.dispense(100)
+  expect handler.well_volume("plate", "A2") == 100
+  expect handler.aspirate(10) fails Refused { step: none, reason: :above_well(in_plate("A2")) }
+
+  handler.move_to(at(118.88, 61.24, 30))
+  expect handler.dispense(0) fails Refused {
+    step: none,
+    reason: :not_at_well(Site { piece: "plate", well: none }),
+  }
+
+  handler.move_to(at(300, 200, 10))
+  expect handler.dispense(0) fails Refused { step: none, reason: :not_at_well(none) }
+
+  handler.move_to_well("plate", "A2")
+  expect handler.aspirate(100.001) fails Refused {
+    step: none,
+    reason: :overdraws(:well, in_plate("A2"), 100.001, 100),
+  }
+
+  handler.aspirate(100)
+  handler.move_to_well("trough", "A1")
+  expect handler.aspirate(900.001) fails Refused {
+    step: none,
+    reason: :overfills(:pipette, in_trough, 900.001, 900),
+  }
+
+  handler.aspirate(900)
+
+  expect handler.well_volume("trough", "A1") == 700 and handler.pipette_volume() == 1000
+  expect handler.well_volume("plate", "A1") == 300 and handler.well_volume("plate", "A2") == 0
+  expect Serial.transfers.size == 5 and Serial.held == 1000
+}
+
+test "the first step at fault is refused, and names the well if the pipette is at fault too" {
+  var handler = start()
+  expect handler.run([
+    :move_to_well("plate", "A1"),
+    :aspirate(1001),
+    :move_to_well("plate", "I1"),
+  ]) fails Refused { step: 2, reason: :overdraws(:well, in_plate("A1"), 1001, 0) }
+  expect handler.run([:move_to_well("plate", "A1"), :dispense(301)]) fails Refused {
+    step: 2,
+    reason: :overfills(:well, in_plate("A1"), 301, 300),
+  }
+
+  expect Serial.commands == [:hello]
+}
+
+test "a list goes on from where the last confirmed move left the tip" {
+  var handler = start()
+  handler.move_to_well("trough", "A1")
+  expect handler.run([:move_to_well("plate", "A1"), :dispense(1)]) fails Refused { step: 2, .. }
+  handler.run([:aspirate(10)])
+  expect handler.well_volume("trough", "A1") == 1990
+}
+
+test "the tip has to be the tolerance inside an opening, and below the top to aspirate" {
+  var handler = start()
+  handler.run([:move_to(at(116.68, 63.54, 14.349)), :aspirate(0)])
+  handler.run([:move_to(at(116.68, 63.54, 14.35)), :dispense(0)])
+  expect handler.aspirate(0) fails Refused { step: none, reason: :above_well(in_plate("A1")) }
+
+  handler.move_to(each(at(116.681, 63.54, 30), at(116.68, 63.541, 30)))
+  expect handler.dispense(0) fails Refused { step: none, reason: :not_at_well(in_plate("A1")) }
+  expect handler.aspirate(0) fails Refused { step: none, reason: :not_at_well(in_plate("A1")) }
+}
+
+test "naming a well that's too narrow for the tolerance doesn't put the tip at it" {
+  var handler = start(layout_of([Piece { ..plate, opening: Opening { x: 0.199, y: 4.8 } }]))
+  handler.move_to_well("plate", "A1", height: 20)
+  expect handler.dispense(0) fails Refused { step: none, reason: :not_at_well(in_plate("A1")) }
+}
+
+test "a run starts with the layout's volumes, which may be more than one command can move" {
+  tank = Piece { ..trough, capacity: 5_000_000, starting_volumes: [("A01", 4_000_000)] }
+  var handler = start(Layout { ..layout_of([tank]), pipette_starting_volume: 30 })
+  expect handler.pipette_volume() == 30
+  handler.run([:move_to_well("trough", "A1"), :aspirate(970)])
+  expect handler.well_volume("trough", "A1") == 3_999_030 and handler.pipette_volume() == 1000
+}
+
+test "a well that isn't in the layout can't be read" {
+  expect start().well_volume("plate", "I1") fails Refused {
+    step: none,
+    reason: :unknown_well("plate", "I1"),
+  }
+
+  plain = liquid_handler.connect(bench)
+  expect plain.well_volume("plate", "A1") fails Refused {
+    step: none,
+    reason: :unknown_well("plate", "A1"),
+  }
+
+  expect plain.pipette_volume() is none
+}
