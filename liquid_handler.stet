@@ -163,16 +163,28 @@ pub fn connect(deck: Deck, timeout: Duration = 30s, layout: Layout? = none) -> H
 // Returns the last acknowledged position, or none once the run has stopped.
 pub fn Handler.position(self) -> Position? { @arm?.acknowledged }
 
-// Returns what the pipette holds after the confirmed steps, or none if that's unknown.
-pub fn Handler.pipette_volume(self) -> Volume? { @worktable?.pipette }
+// Returns what the pipette holds after the confirmed steps, or none if that's unknown: the run has
+// no layout, or stopped on an aspiration or a dispense that may have been carried out.
+pub fn Handler.pipette_volume(self) -> Volume? {
+  if @has_lost_count() { none } else { @worktable?.pipette }
+}
 
-// The same for a well. It fails if the layout has no such well.
+// The same for a well, of which only the one at the tip can be unknown. It fails if the layout has
+// no such well.
 pub fn Handler.well_volume(self, piece: Str, well: Str) -> Volume? fails Refused {
   if @worktable is some(table) and table.well_named(piece, well) is some(found) {
-    return table.volume_of(found)
+    return if @has_lost_count() and table.well_at_tip() == found {
+      none
+    } else {
+      table.volume_of(found)
+    }
   }
 
   fail Refused { reason: :unknown_well(piece, well) }
+}
+
+fn Handler.has_lost_count(self) -> Bool {
+  @stop is some(stopped) and stopped.may_have_moved_liquid()
 }
 
 // Moves the tip to the target. If X or Y has to change, it goes up, across and then down.

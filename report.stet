@@ -25,6 +25,12 @@ pub type Cause =
 // The arm was acknowledged at `actual`. `axis` is the first on which that's out of tolerance.
 pub data OffTarget { axis: Axis, target: Position, actual: Position }
 
+// Whether the run stopped on an aspiration or a dispense that was, or may have been, carried out.
+internal fn Stopped.may_have_moved_liquid(self) -> Bool {
+  @command is :aspirate(_) | :dispense(_)
+    and @cause is not :rejected(:out_of_sequence | :pipette_full | :pipette_empty)
+}
+
 pub Stopped is Shown {
   fn text(self) -> LogLine {
     unknown: LogLine = "The command may have been carried out."

@@ -46,4 +46,7 @@ test "every report of a transfer says whether it was carried out, unless nothing
   expect story.ends_with("The command was carried out anyway.") == was_acknowledged
   expect story.ends_with("The command may have been carried out.")
     == (not was_acknowledged and not was_refused and not is_about_no_transfer)
+
+  // The volumes read as unknown in just the cases that the words leave open.
+  if not is_about_no_transfer { expect report.may_have_moved_liquid() == not was_refused }
 }

@@ -3,7 +3,8 @@
 import ../deck { Microliters, at, bench }
 import ../labware { Opening, Piece, plate, trough }
 import ../layout { Layout, layout_of, trough_and_plate }
-import ../liquid_handler { Handler, Refused, Serial, Site, Step }
+import ../liquid_handler { Handler, Refused, Serial, Site, Step, Stopped }
+import ../protocol { Reply, Request }
 
 with liquid_handler
 
@@ -154,4 +155,65 @@ test "a well that isn't in the layout can't be read" {
   }
 
   expect plain.pipette_volume() is none
+}
+
+test "a lost dispense leaves its well and the pipette unknown, and the rest counted" {
+  var handler = start()
+  Serial.drop_acknowledgement(after: 15)
+  expect handler.run(row_list(600)) fails Stopped { command: :dispense(50), .. }
+  expect handler.steps_done == 7
+  expect handler.well_volume("trough", "A1") == 1400
+  expect handler.well_volume("plate", "A1") == 50 and handler.well_volume("plate", "A2") == 50
+  expect handler.well_volume("plate", "A4") == 0
+  expect handler.well_volume("plate", "A03") is none and handler.pipette_volume() is none
+}
+
+test "a stop in a move leaves every volume known" {
+  var handler = start()
+  Serial.drop_acknowledgement(after: each(12..15))
+  expect handler.run(row_list(600)) fails Stopped { .. }
+  expect handler.steps_done == 6
+  expect handler.well_volume("plate", "A2") == 50 and handler.well_volume("plate", "A3") == 0
+  expect handler.pipette_volume() == 500
+}
+
+test "an aspiration that the handler rejects has moved nothing" {
+  var handler = start()
+  Serial.capacity = 500
+  expect handler.run(row_list(600)) fails Stopped { cause: :rejected(:pipette_full), .. }
+  expect handler.well_volume("trough", "A1") == 2000 and handler.pipette_volume() == 0
+}
+
+test "nor has a dispense that it rejects, for an empty pipette or after a restart" {
+  var handler = start(Layout { ..trough_and_plate, pipette_starting_volume: 30 })
+  handler.move_to_well("plate", "A1")
+  if each(true, false) { Serial.restart() }
+  expect handler.dispense(30) fails Stopped { cause: :rejected(_), .. }
+  expect handler.well_volume("plate", "A1") == 0 and handler.pipette_volume() == 30
+}
+
+type Mishap = knocked | unplugged | hardware_fault
+
+test "any other stop on an aspiration, even of nothing, leaves its volumes unknown" {
+  var handler = start()
+  handler.move_to_well("trough", "A1")
+  match each(Mishap.all) {
+    :knocked => Serial.offset = at(1, 0, 0)
+    :unplugged => Serial.is_unplugged = true
+    :hardware_fault => {
+      latest = Serial.write.calls.last() else panic("a command was sent")
+      Request { sequence, .. } =
+        Request.decode(latest.args.bytes) else panic("it was a whole frame")
+      fault = Reply { sequence: sequence +% 1, message: :rejected(:hardware_fault(17)) }
+      Serial.inject(fault.encode())
+    }
+  }
+
+  expect handler.aspirate(each(0, 50)) fails Stopped { .. }
+  expect handler.well_volume("trough", "A1") is none and handler.pipette_volume() is none
+  expect handler.well_volume("plate", "A1") == 0
+
+  // The report comes before any refusal.
+  expect handler.aspirate(5000) fails Stopped { .. }
+  expect handler.dispense(5000) fails Stopped { .. }
 }
