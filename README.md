@@ -1,5 +1,5 @@
 # liquid_handler
-A Stet package that drives a liquid handler over a serial line. It checks each target against the deck limits, retracts Z before X or Y moves, sends one command at a time, and stops the run with a report unless the arm is acknowledged where it should be. A simulated handler comes with it, for your tests.
+A Stet package that drives a liquid handler over a serial line. It checks each target against the deck limits and the labware, counts volumes, retracts Z before X or Y moves, sends one command at a time, and stops the run with a report unless the arm is acknowledged where it should be. A simulated handler comes with it, for your tests.
 
 ## Try the demo
 The demo fills a row of wells. Without hardware, run it against a stand-in, which needs Python:
@@ -18,7 +18,7 @@ With a handler that speaks [PROTOCOL.md](PROTOCOL.md), run `tmp/demo /dev/ttyUSB
 Add the package with `stet add DIR lab/liquid_handler`, and write `may use Clock, Random, tasks`, indented, below its line in your package.stet. Lengths are in millimeters and volumes in microliters, each with three decimal places. Z grows upward.
 
 ```stet
-import lab/liquid_handler { Deck, Position, Serial }
+import lab/liquid_handler { Deck, Layout, Opening, Piece, Point, Position, Serial }
 
 const deck = Deck {
   min: Position { x: 0, y: 0, z: 0 },
@@ -27,27 +27,58 @@ const deck = Deck {
   tolerance: 0.1,
 }
 
+const plate = Piece {
+  name: "plate",
+  min: Point { x: 100, y: 50 },  // the corners of its box
+  max: Point { x: 227.76, y: 135.48 },
+  top: 14.35,
+  rows: 8,      // toward greater Y, from 1 to 26
+  columns: 12,  // toward greater X, from 1 to 48
+  a1: Point { x: 114.38, y: 61.24 },  // the center of well A1
+  spacing: Point { x: 9, y: 9 },
+  opening: Opening { x: 4.8, y: 4.8 },
+  floor: 3.5,  // a Z, as the top is
+  capacity: 300,
+  starting_volumes: [("A1", 200)],  // Other wells start empty.
+}
+
+const layout = Layout { pipette_capacity: 1000, pipette_starting_volume: 0, pieces: [plate] }
+
 fn transfer() {
-  var handler = liquid_handler.connect(deck)
-  handler.move_to(Position { x: 20, y: 40, z: 10 })
+  var handler = liquid_handler.connect(deck, layout: layout)
+  handler.move_to_well("plate", "A1")
   handler.aspirate(50)
-  handler.move_to(Position { x: 114.38, y: 61.24, z: 8 })
+  handler.move_to_well("plate", "B3", height: 2)
   handler.dispense(50)
 }
 ```
 
 | Call | What it does |
 |-|-|
-| `connect(deck, timeout: 30s)` | Starts a run and finds the arm. The timeout is for each command. It fails if the arm is more than the tolerance above the deck's top, and also more than the tolerance outside its limits in X or Y. |
+| `connect(deck, timeout: 30s, layout: none)` | Starts a run and finds the arm. The timeout is for each command. It fails if the arm is more than the tolerance above the deck's top, and also more than the tolerance outside its limits in X or Y. |
 | `handler.move_to(target)` | Goes up, across and down, or only up or down if X and Y stay the same. |
+| `handler.move_to_well(piece, well, height: 1)` | Moves in the same way to the center of a well, such as B3 or B03, at a height above its floor. |
 | `handler.aspirate(volume)`, `handler.dispense(volume)` | Moves liquid where the latest move left the tip. A run has to move first. |
-| `handler.run(steps)` | Checks a whole list of `:move_to`, `:aspirate` and `:dispense` steps, and only then takes them. |
+| `handler.run(steps)` | Checks a whole list of `:move_to(target)`, `:move_to_well(piece, well)`, `:move_to_well_at(piece, well, height)`, `:aspirate(volume)` and `:dispense(volume)` steps, each against what the earlier ones would leave, and only then takes them. |
 | `handler.position()`, `.steps_done`, `.stop` | The last acknowledged position, the number of confirmed steps, and the report if the run has stopped. |
+| `handler.pipette_volume()`, `.well_volume(piece, well)` | What each holds after the confirmed steps, even after a stop. If the run stopped on an aspiration or a dispense that was or may have been carried out, the pipette and that well are unknown, and read as none. Reading a well that isn't in the layout fails with `Refused`. |
 
-A call fails in one of three ways, and each prints as a sentence.
+A call fails in one of five ways, and each prints as a sentence.
+- `BadLayout`: `connect` sent nothing, because two pieces share a name, boxes or openings touch or cross, an opening reaches its box's side, a top is above the safe height, a floor isn't below its top, or a starting volume is too large, is for no such well or contradicts another.
 - `OutsideDeck`: nothing was sent, and the run can go on.
 - `NoMoveYet`: an aspiration or a dispense, even of nothing, came before this run had a move confirmed. Nothing was sent, and the run can go on.
+- `Refused`: a step doesn't fit the layout. Nothing was sent, no volume changed, and the run can go on. In a list, `step` is the number of the first step at fault, counting from 1. The two refusals above come first. `reason` is one of those in the table below.
 - `Stopped`: the arm was off target or reported traveling low, no acknowledgement came, the handler rejected the command, the line failed, the task was canceled, or `connect` found the arm above and outside the deck. Every later call fails with the same report. The report says whether liquid did move, or may have. See to the handler, and then `connect` again. That needs no restart, even if the line lost the end of a command.
+
+| `reason` | Why |
+|-|-|
+| `:unknown_well` | The layout has no such piece or well. |
+| `:inside_labware` | A point within the tolerance of the target, named or not, is inside a piece. A piece is solid from its top downward, except for its wells. Touching it is allowed. |
+| `:not_at_well` | Liquid would move, even none, and the latest move's target isn't at least the tolerance inside a well's opening in X and Y. |
+| `:above_well` | An aspiration's target isn't below the top. A dispense may be at any height. |
+| `:overdraws`, `:overfills` | The `:well` or the `:pipette` would go below empty or above its capacity. It has which (the well, if both), the volume asked for, and the volume or room that there is. |
+
+The layout is optional. Without one, no well is known, nothing is solid, no volume is counted, and liquid moves at any target.
 
 Every command after connecting counts as a side effect, so by default `backoff.retry` won't repeat a script that has sent one. `backoff.retry_any_failure` would, and could dispense twice.
 
@@ -57,6 +88,8 @@ The package reaches the device through its `Serial` port, which your program pro
 - A command is never sent again after a lost acknowledgement. The run stops, and its report says that the command may have been carried out.
 - A stopped run sends no emergency stop, and doesn't lift the arm. A move that's under way may still finish.
 - There's no extra check of the position before liquid moves. An arm that's knocked while idle takes its next command, even a dispense, before the run stops.
+- Volumes are counted, and not measured. Each run starts from its layout's, so give the true ones when you connect again after a stop.
+- The tip is taken to be a point. To allow for its width, make the openings narrower and the boxes larger.
 - Keeping a second program off the device is your job, and the demo's provider doesn't lock it. A second program's hello stops the first run partway, and the second goes on with whatever the pipette holds.
 
 ## Test a script
@@ -66,7 +99,7 @@ A test that says `with liquid_handler` gets a simulated handler, and reaches it 
 test "the transfer survives a slow handler" with liquid_handler {
   Serial.lag = 10s
   transfer()
-  expect Serial.transfers.last() == :dispensed(50, Position { x: 114.38, y: 61.24, z: 8 })
+  expect Serial.transfers.last() == :dispensed(50, Position { x: 132.38, y: 70.24, z: 5.5 })
 }
 
 test "a drifting arm is stopped before it dispenses" with liquid_handler {

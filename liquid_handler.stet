@@ -1,7 +1,7 @@
 // Drives a liquid handler over a serial line, one confirmed command at a time.
 //
-//     var handler = liquid_handler.connect(deck)
-//     handler.move_to(Position { x: 20, y: 40, z: 10 })
+//     var handler = liquid_handler.connect(deck, layout: layout)
+//     handler.move_to_well("trough", "A1")
 //     handler.aspirate(50)
 
 pub module
@@ -142,7 +142,8 @@ pub unique type Handler {
     }
   }
 
-// Starts a run, and moves nothing. `timeout` is how long each command may take.
+// Starts a run, and moves nothing. `timeout` is how long each command may take. With a layout, each
+// step is also checked against its labware and its volumes.
 pub fn connect(deck: Deck, timeout: Duration = 30s, layout: Layout? = none) -> Handler
     fails BadLayout | Stopped uses Serial, Clock, Random {
   claim before Arm.connect(_, limit) { limit == timeout }

@@ -40,11 +40,12 @@ stet check "$program"
 # A copy of a run would go on from a position that's out of date.
 refused "is a \`unique\` type" "$connect; var twin = copy handler; twin.move_to(low)"
 
-# A script can't clear a stop, change the limits or the count, or reach the layers below.
+# A script can't clear a stop, change the limits or the count, drop the layout, or reach the layers below.
 refused private-field "$connect; handler.stop = none"
 refused private-field "$connect; handler.deck = deck"
 refused private-field "$connect; handler.steps_done = 1"
 refused private-field "$connect; _ = handler.arm"
+refused private-field "$connect; handler.worktable = none"
 refused not-listed '_ = Arm.connect(deck, 1s)' 'import ../arm { Arm }'
 refused not-listed '_ = Link.new(1s)' 'import ../link { Link }'
 

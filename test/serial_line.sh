@@ -22,7 +22,7 @@ last_action() { grep '^handler:' "$work/output" | tail -n 1; }
 run_demo 0 --lag 0.12
 test "$(grep -c '^handler: dispense 50 at' "$work/output")" = 12
 test "$(grep -c '^handler: travel to .* 80.1$' "$work/output")" = 13
-test "$(last_action)" = 'handler: dispense 50 at 213.38 61.24 8'
+test "$(last_action)" = 'handler: dispense 50 at 213.38 61.24 4.5'
 
 run_demo 1 --drift 40
 grep -qF 'the arm is 0.120 mm from its target (123.380, 61.240, 80.100) on X.' "$work/report"
@@ -30,7 +30,7 @@ test "$(last_action)" = 'handler: travel to 123.5 61.24 80.1'
 
 run_demo 1 --drop 5
 grep -qF 'aspirate 600.000 µL, because no acknowledgement came within 5s.' "$work/report"
-test "$(last_action)" = 'handler: aspirate 600 at 20 40 10'
+test "$(last_action)" = 'handler: aspirate 600 at 20 40 3'
 
 run_demo 1 --unplug 3
 grep -qF 'move X and Y to (20.000, 40.000), because the serial line failed' "$work/report"
@@ -38,5 +38,5 @@ grep -qF 'move X and Y to (20.000, 40.000), because the serial line failed' "$wo
 # The first dispense loses its last byte, and a new program connects straight afterward.
 python3 "$stand_in" --cut 9 -- sh -c '! "$0" "$1" && "$0" "$1"' "$PROGRAM" > "$work/output" 2>&1
 grep -qF 'dispense 50.000 µL, because no acknowledgement came within 5s.' "$work/output"
-test "$(grep '^handler:' "$work/output" | sed -n 9p)" = 'handler: hello at 114.38 61.24 8'
+test "$(grep '^handler:' "$work/output" | sed -n 9p)" = 'handler: hello at 114.38 61.24 4.5'
 test "$(grep -c '^handler: dispense 50 at' "$work/output")" = 12

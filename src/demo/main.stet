@@ -1,8 +1,8 @@
-// Fills the first row of a 96-well plate from a reservoir. Start your own script from this one.
+// Fills the first row of a 96-well plate from a trough. Start your own script from this one.
 
 import cli
 import io
-import liquid_handler { Deck, Handler, Millimeters, Position, Serial }
+import liquid_handler { Deck, Handler, Layout, Opening, Piece, Point, Position, Serial }
 import ./device { Device }
 
 // Fills the first row of a plate, on the handler at DEVICE.
@@ -17,17 +17,44 @@ const deck = Deck {
   tolerance: 0.1,
 }
 
-const reservoir = Position { x: 20, y: 40, z: 10 }
-const well_a1 = Position { x: 114.38, y: 61.24, z: 8 }
-const well_spacing: Millimeters = 9
+const trough = Piece {
+  name: "trough",
+  min: Point { x: 10, y: 10 },
+  max: Point { x: 30, y: 70 },
+  top: 40,
+  rows: 1,
+  columns: 1,
+  a1: Point { x: 20, y: 40 },
+  spacing: Point { x: 9, y: 9 },
+  opening: Opening { x: 16, y: 50 },
+  floor: 2,
+  capacity: 20_000,
+  starting_volumes: [("A1", 2000)],
+}
+
+const plate = Piece {
+  name: "plate",
+  min: Point { x: 100, y: 50 },
+  max: Point { x: 227.76, y: 135.48 },
+  top: 14.35,
+  rows: 8,
+  columns: 12,
+  a1: Point { x: 114.38, y: 61.24 },
+  spacing: Point { x: 9, y: 9 },
+  opening: Opening { x: 4.8, y: 4.8 },
+  floor: 3.5,
+  capacity: 300,
+}
+
+const layout = Layout { pipette_capacity: 1000, pieces: [trough, plate] }
 
 fn fill_row(edit handler: Handler) {
-  handler.move_to(reservoir)
+  handler.move_to_well("trough", "A1")
   handler.aspirate(600)
-  for column in 0..12 {
-    handler.move_to(Position { ..well_a1, x: well_a1.x + well_spacing * column })
+  for column in 1..=12 {
+    handler.move_to_well("plate", "A{column}")
     handler.dispense(50)
-    Console.print("filled A{column + 1}")
+    Console.print("filled A{column}")
   }
 }
 
@@ -39,7 +66,7 @@ fn run(device: Path) -> u8 {
   }
 
   {
-    var handler = liquid_handler.connect(deck, timeout: 5s)
+    var handler = liquid_handler.connect(deck, timeout: 5s, layout: layout)
     fill_row(edit handler)
   } catch report {
     return io.report(1, "demo: {report}")

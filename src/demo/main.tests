@@ -6,13 +6,13 @@ test "each well in the row gets 50 µL" {
   Serial.lag = 2s
   expect run("/dev/ttyUSB0") == 0
   expect Serial.transfers.size == 13 and Serial.held == 0
-  expect Serial.transfers[1] == :dispensed(50, Position { x: 114.38, y: 61.24, z: 8 })
-  expect Serial.transfers[12] == :dispensed(50, Position { x: 213.38, y: 61.24, z: 8 })
+  expect Serial.transfers[1] == :dispensed(50, Position { x: 114.38, y: 61.24, z: 4.5 })
+  expect Serial.transfers[12] == :dispensed(50, Position { x: 213.38, y: 61.24, z: 4.5 })
 }
 
 test "a drifting arm is stopped before it misses a well" {
   Serial.drift = Position { x: 0.01, y: 0, z: 0 }
-  var handler = liquid_handler.connect(deck)
+  var handler = liquid_handler.connect(deck, layout: layout)
   expect fill_row(edit handler) fails liquid_handler.Stopped { cause: :off_target(_), .. }
   expect Serial.transfers.size == 3
 }
