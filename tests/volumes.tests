@@ -1,7 +1,7 @@
 // Tests that liquid is counted, and moves only where and when the layout has it to move.
 
 import ../deck { Microliters, at, bench }
-import ../labware { Opening, Piece, plate, trough }
+import ../labware { Opening, Piece, Point, plate, trough }
 import ../layout { Layout, layout_of, trough_and_plate }
 import ../liquid_handler { Handler, Refused, Serial, Site, Step, Stopped }
 import ../protocol { Reply, Request }
@@ -216,4 +216,34 @@ test "any other stop on an aspiration, even of nothing, leaves its volumes unkno
   // The report comes before any refusal.
   expect handler.aspirate(5000) fails Stopped { .. }
   expect handler.dispense(5000) fails Stopped { .. }
+}
+
+test "every well of the largest plate is filled" {
+  largest = Piece {
+    ..plate,
+    rows: 26,
+    columns: 48,
+    spacing: Point { x: 2.25, y: 2.25 },
+    opening: Opening { x: 1.5, y: 1.5 },
+  }
+
+  var wells = List<Text>(), steps = List<Step>()
+  for letter in "ABCDEFGHIJKLMNOPQRSTUVWXYZ".chars {
+    for number in 1..=48 { wells.push("{letter}{number}") }
+  }
+
+  for well in wells {
+    steps.append([
+      :move_to_well("trough", "A1"),
+      :aspirate(1),
+      :move_to_well("plate", well),
+      :dispense(1),
+    ])
+  }
+
+  var handler = start(layout_of([trough, largest]))
+  handler.run(steps)
+  expect Serial.transfers.last() == :dispensed(1, at(220.13, 117.49, 4.5))
+  expect handler.well_volume("trough", "A1") == 2000 - 26 * 48
+  for well in wells { expect handler.well_volume("plate", well) == 1 }
 }
