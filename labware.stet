@@ -4,7 +4,7 @@ pub module
 
 must only panic explicitly
 
-import ./deck { Millimeters, Position, Volume }
+import ./deck { Deck, Millimeters, Position, Volume }
 
 pub data Point { x: Millimeters, y: Millimeters }
 
@@ -42,6 +42,9 @@ internal fn Cell.name(self) -> Text { "{Char(u8('A' + @row))}{@column + 1}" }
 
 // Finds a well by its name, such as B3 or B03.
 internal fn Piece.cell_named(self, name: Str) -> Cell? {
+  claim if result is some(cell) { @has(cell) }
+  claim never panics
+
   row = Int(try name.bytes.first()) - Int('A')
   number = try name.bytes[1..].parse_digits(10)
   if 0 <= row < @rows and 1 <= number <= @columns { Cell { row, column: number - 1 } } else { none }
@@ -49,9 +52,9 @@ internal fn Piece.cell_named(self, name: Str) -> Cell? {
 
 // Returns the middle of a well's floor.
 internal fn Piece.bottom_of(self, cell: Cell) -> Position {
-  x = Millimeters.of(@a1.x + @spacing.x * cell.column) else panic("a well is inside its box")
-  y = Millimeters.of(@a1.y + @spacing.y * cell.row) else panic("a well is inside its box")
-  Position { x, y, z: @floor }
+  proved require @has(cell) and @has_walls()
+
+  Position { x: @a1.x + @spacing.x * cell.column, y: @a1.y + @spacing.y * cell.row, z: @floor }
 }
 
 // Whether the position is within the box in X and Y.
@@ -61,6 +64,20 @@ internal fn Piece.is_under(self, position: Position) -> Bool {
 
 // Finds the well whose opening the position is at least `margin` inside, at any height.
 internal fn Piece.cell_around(self, position: Position, margin: Millimeters) -> Cell? {
+  claim if result is some(cell) { @is_within(cell, position, margin) }
+  claim if result is none {
+    every cell: Cell { not @is_within(cell, position, margin) }
+  }
+
+  claim never panics
+
+  prove every cell: Cell {
+    @is_within(cell, position, margin)
+      == (@has(cell)
+        and @along_x().surrounds(cell.column, position.x, margin)
+        and @along_y().surrounds(cell.row, position.y, margin))
+  }
+
   column = try @along_x().index_around(position.x, margin)
   row = try @along_y().index_around(position.y, margin)
   Cell { row, column }
@@ -68,6 +85,8 @@ internal fn Piece.cell_around(self, position: Position, margin: Millimeters) -> 
 
 // Whether any point within the tolerance of the target is inside the solid, and not just on it.
 internal fn Piece.could_be_hit(self, target: Position, tolerance: Millimeters) -> Bool {
+  claim result == not @is_clear(target, tolerance)
+
   lowest = target.z - tolerance
   lowest < @top
     and @min.x - tolerance < target.x < @max.x + tolerance
@@ -117,6 +136,11 @@ internal fn Profile.has_outer_walls(self) -> Bool {
 }
 
 fn Profile.index_around(self, at: Millimeters, margin: Millimeters) -> Column? {
+  claim if result is some(index) { index < @count and @surrounds(index, at, margin) }
+  claim if result is none {
+    every index in 0..@count { not @surrounds(index, at, margin) }
+  }
+
   for index in 0..@count {
     if 2 * ((at.units - @center(index)).abs() + margin.units) <= @width { return index }
   }
@@ -130,4 +154,58 @@ internal fn Piece.meets(self, other: Piece) -> Bool {
     and other.min.x <= @max.x
     and @min.y <= other.max.y
     and other.min.y <= @max.y
+}
+
+internal spec fn Piece.has(self, cell: Cell) -> Bool { cell.row < @rows and cell.column < @columns }
+
+// No opening touches or crosses another, or a side of the box.
+internal spec fn Piece.has_walls(self) -> Bool {
+  (@columns == 1 or @spacing.x > @opening.x)
+    and (@rows == 1 or @spacing.y > @opening.y)
+    and (@a1.x - @min.x) * 2 > @opening.x
+    and (@a1.y - @min.y) * 2 > @opening.y
+    and (@max.x - @a1.x - @spacing.x * (@columns - 1)) * 2 > @opening.x
+    and (@max.y - @a1.y - @spacing.y * (@rows - 1)) * 2 > @opening.y
+}
+
+// The piece has this well, and the position is at least `margin` inside its opening in X and Y.
+internal spec fn Piece.is_within(
+  self,
+  cell: Cell,
+  position: Position,
+  margin: Millimeters,
+) -> Bool {
+  @has(cell)
+    and ((position.x - @a1.x - @spacing.x * cell.column).abs() + margin) * 2 <= @opening.x
+    and ((position.y - @a1.y - @spacing.y * cell.row).abs() + margin) * 2 <= @opening.y
+}
+
+spec fn Profile.surrounds(self, index: Int, at: Millimeters, margin: Millimeters) -> Bool {
+  2 * ((at.units - @first - @spacing * index).abs() + margin.units) <= @width
+}
+
+// The target is at least the tolerance above the piece, beside it, or inside one of its wells.
+internal spec fn Piece.is_clear(self, target: Position, tolerance: Millimeters) -> Bool {
+  target.z >= @top + tolerance
+    or target.x <= @min.x - tolerance
+    or target.x >= @max.x + tolerance
+    or target.y <= @min.y - tolerance
+    or target.y >= @max.y + tolerance
+    or (target.z >= @floor + tolerance and any cell: Cell { @is_within(cell, target, tolerance) })
+}
+
+// The point is inside the solid, and not just on its surface.
+internal spec fn Piece.is_solid_at(self, point: Position) -> Bool {
+  point.z < @top
+    and @min.x < point.x < @max.x
+    and @min.y < point.y < @max.y
+    and (point.z < @floor or every cell: Cell { not @is_within(cell, point, 0) })
+}
+
+// A tip that comes down to a clear target meets nothing, even if it's a whole tolerance off.
+internal proof fn clear_means_no_hit(piece: Piece, deck: Deck, target: Position, point: Position) {
+  require piece.is_clear(target, deck.tolerance)
+  require deck.is_on_target(target, Position { ..point, z: target.z }),
+    point.z >= target.z - deck.tolerance
+  claim not piece.is_solid_at(point)
 }

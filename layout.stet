@@ -54,6 +54,8 @@ pub BadLayout is Shown {
 }
 
 internal fn check_layout(layout: Layout, deck: Deck) fails BadLayout {
+  claim succeeds == layout.is_sound(deck.safe_z)
+
   if layout.pipette_starting_volume > layout.pipette_capacity {
     fail BadLayout {
       fault: :pipette_overfilled(layout.pipette_starting_volume, layout.pipette_capacity),
@@ -72,6 +74,8 @@ internal fn check_layout(layout: Layout, deck: Deck) fails BadLayout {
 }
 
 fn check_apart(piece: Piece, others: [Piece]) fails Fault {
+  claim succeeds == every other in others { are_apart(piece, other) }
+
   for other in others {
     if other.name == piece.name { fail :same_name(piece.name) }
     if other.meets(piece) { fail :boxes_meet(other.name, piece.name) }
@@ -79,6 +83,8 @@ fn check_apart(piece: Piece, others: [Piece]) fails Fault {
 }
 
 fn check_shape(piece: Piece, deck: Deck) fails Fault {
+  claim succeeds == is_well_shaped(piece, deck.safe_z)
+
   if piece.top > deck.safe_z { fail :top_too_high(piece.name, piece.top, deck.safe_z) }
   if piece.floor >= piece.top { fail :floor_too_high(piece.name, piece.floor, piece.top) }
   for (axis, profile) in [(Axis.x, piece.along_x()), (Axis.y, piece.along_y())] {
@@ -88,13 +94,54 @@ fn check_shape(piece: Piece, deck: Deck) fails Fault {
 }
 
 fn check_volumes(piece: Piece) fails Fault {
+  claim succeeds == starts_soundly(piece)
+
   var seen = Map<Cell, Volume>()
-  for (well, volume) in piece.starting_volumes {
+  for at, (well, volume) in piece.starting_volumes {
+    invariant every given in piece.starting_volumes[..at] {
+      piece.cell_named(given.0) is some(cell)
+        and seen.get(cell) == given.1
+        and given.1 <= piece.capacity
+    }
+
+    invariant every cell, held in seen {
+      any given in piece.starting_volumes[..at] {
+        piece.cell_named(given.0) == cell and given.1 == held
+      }
+    }
+
     cell = piece.cell_named(well) else fail :no_such_well(piece.name, well)
     if volume > piece.capacity {
       fail :well_overfilled(piece.name, well, volume, piece.capacity)
     }
 
     if seen.get_or_insert(cell, volume) != volume { fail :two_volumes(piece.name, well) }
+  }
+}
+
+internal spec fn Layout.is_sound(self, safe_z: Millimeters) -> Bool {
+  @pipette_starting_volume <= @pipette_capacity and every index, piece in @pieces {
+    is_well_shaped(piece, safe_z)
+      and starts_soundly(piece)
+      and every other in @pieces[..index] { are_apart(piece, other) }
+  }
+}
+
+spec fn are_apart(a: Piece, b: Piece) -> Bool {
+  a.name != b.name
+    and (a.max.x < b.min.x or b.max.x < a.min.x or a.max.y < b.min.y or b.max.y < a.min.y)
+}
+
+spec fn is_well_shaped(piece: Piece, safe_z: Millimeters) -> Bool {
+  piece.floor < piece.top <= safe_z and piece.has_walls()
+}
+
+spec fn starts_soundly(piece: Piece) -> Bool {
+  every given in piece.starting_volumes {
+    piece.cell_named(given.0) is not none
+      and given.1 <= piece.capacity
+      and every other in piece.starting_volumes {
+        if piece.cell_named(other.0) == piece.cell_named(given.0) { other.1 == given.1 }
+      }
   }
 }

@@ -1,6 +1,6 @@
 // What a run knows about its labware and its liquid, and which steps that allows.
 
-import ./deck { Deck, Microliters, Millimeters, Position, Volume }
+import ./deck { Deck, Microliters, Position, Volume }
 import ./labware { Cell, Piece }
 import ./layout { BadLayout, Layout, check_layout }
 import ./refusal { Reason, Site }
@@ -13,11 +13,12 @@ pub data Well { piece: Size, cell: Cell }
 
 pub type Worktable {
   layout: Frozen<Layout>,  // shared with the copy that a list is tried out on
-  tolerance: Millimeters,
+  pub readonly deck: Deck,
   tip: Position? = none,  // the latest move's target
   pub readonly pipette: Volume,
   wells: Map<Well, Volume>,  // A well that isn't here is empty.
 }
+  claim @layout.is_sound(@deck.safe_z)
 
 pub fn Worktable.new(layout: Layout, deck: Deck) -> Worktable fails BadLayout {
   check_layout(layout, deck)
@@ -31,7 +32,7 @@ pub fn Worktable.new(layout: Layout, deck: Deck) -> Worktable fails BadLayout {
   }
 
   pipette = layout.pipette_starting_volume
-  Worktable { layout: Frozen.of(layout), tolerance: deck.tolerance, pipette, wells }
+  Worktable { layout: Frozen.of(layout), deck, pipette, wells }
 }
 
 pub fn Worktable.well_named(self, piece: Str, well: Str) -> Well? {
@@ -51,7 +52,7 @@ pub fn Worktable.volume_of(self, well: Well) -> Volume { @wells.get(well) else 0
 pub fn Worktable.well_at_tip(self) -> Well? {
   tip = try @tip
   index = try @layout.pieces.find_where(piece => piece.is_under(tip))
-  Well { piece: index, cell: try @layout.pieces[index].cell_around(tip, @tolerance) }
+  Well { piece: index, cell: try @layout.pieces[index].cell_around(tip, @deck.tolerance) }
 }
 
 // Fails if the action can't be taken next.
@@ -83,7 +84,7 @@ pub fn Worktable.record(edit self, action: Action) {
 // The way there needs no check: the arm travels above every top, and labware has no overhangs.
 fn Worktable.check_move(self, target: Position) fails Reason {
   for piece in @layout.pieces {
-    if piece.could_be_hit(target, @tolerance) {
+    if piece.could_be_hit(target, @deck.tolerance) {
       fail :inside_labware(target, site_of(piece, target))
     }
   }
