@@ -16,7 +16,7 @@ import ./link { Link, is_idle }
 import ./protocol { Command }
 import ./refusal { Reason }
 import ./report
-import ./worktable { Action, Worktable }
+import ./worktable { Action, Worktable, follows_on, judges_alike }
 
 pub type Millimeters = deck.Millimeters
 pub type Microliters = deck.Microliters
@@ -96,6 +96,10 @@ pub unique type Handler {
   claim (@arm is none) == (@stop is not none)
   claim if @arm is some(arm) { arm.deck == @deck }
   claim @steps_done >= 0
+  claim if @worktable is some(table) {
+    table.deck == @deck and (@stop is not none or table.tip == @destination())
+  }
+
   claim every pub method {
     if old @stop is not none {
       @stop == old @stop and Serial.write never called and Link.transmit never called
@@ -300,7 +304,9 @@ pub fn Handler.run(edit self, steps: [Step]) fails OutsideDeck | NoMoveYet | Ref
 
   if steps.first() is some(:aspirate(_) | :dispense(_)) { @check_has_moved() }
 
-  for index, action in @plan(steps) {
+  actions = @plan(steps)
+  for index, action in actions {
+    invariant @has_counted(old @worktable, actions[..index]) and @total() == (old self).total()
     invariant Handler.perform.calls.size == index and @steps_done == old @steps_done + index
     invariant is_at_rest() and @deck == old @deck
     invariant is_latest_destination(@destination(), (old self).destination())
@@ -308,20 +314,63 @@ pub fn Handler.run(edit self, steps: [Step]) fails OutsideDeck | NoMoveYet | Ref
       @destination() is some(target) and is_acknowledged_at(@deck, target)
     }
 
+    prove action is :move_to(_) or @steps_done > 0
+    prove if action is not :move_to(_) {
+      may_transfer(old @deck, (old self).destination(), :aspirate(0))
+    }
+
+    spec earlier = @worktable
+    proof if old @worktable is some(start) and earlier is some(now) {
+      judges_alike(start, actions[..index], now, action)
+    }
+
     @perform(action)
+    proof if old @worktable is some(start) and earlier is some(now) and @worktable is some(next) {
+      follows_on(start, actions[..index], now, action, next)
+    }
   }
 }
 
 // Returns what each step comes to, or refuses the first that doesn't fit the layout. The steps are
 // tried out on a copy, so that each meets what the earlier ones would leave.
 fn Handler.plan(self, steps: [Step]) -> List<Action> fails OutsideDeck | Refused {
+  claim if fails OutsideDeck(_) {
+    any step in steps { @is_outside(step) }
+  }
+
+  claim if fails Refused(refusal) {
+    refusal.step is some(number) and @is_first_at_fault(steps, number)
+  }
+
+  claim if succeeds {
+    result == @meanings_of(steps)
+      and result.size == steps.size
+      and every index, action in result {
+        action == @meaning_of(steps[index]) and is_allowed(@deck, action) and @fits(steps, index)
+      }
+      and if @worktable is some(table) { table.allows_all(result) }
+  }
+
   var actions = List<Action>(), trial = copy @worktable
   for index, step in steps {
+    invariant actions == @meanings_of(steps[..index]) and actions.size == index
+    invariant every at, action in actions {
+      action == @meaning_of(steps[at]) and is_allowed(@deck, action) and @fits(steps, at)
+    }
+
+    invariant (trial is none) == (@worktable is none)
+    invariant if @worktable is some(start) and trial is some(now) {
+      now.follows(start, actions) and start.allows_all(actions)
+    }
+
     {
       action = @action_for(step)
       if edit trial is some(table) {
+        spec earlier = table
+        proof if @worktable is some(start) { judges_alike(start, actions, table, action) }
         table.check(action)
         table.record(action)
+        proof if @worktable is some(start) { follows_on(start, actions, earlier, action, table) }
       }
 
       actions.push(action)
@@ -335,6 +384,13 @@ fn Handler.plan(self, steps: [Step]) -> List<Action> fails OutsideDeck | Refused
 
 // Looks up a step's well, if it names one, and holds its target to the deck's limits.
 fn Handler.action_for(self, step: Step) -> Action fails OutsideDeck | Reason {
+  claim (fails OutsideDeck) == @is_outside(step)
+  claim if succeeds { result == @meaning_of(step) and is_allowed(@deck, result) }
+  claim if fails Reason(_) { @meaning_of(step) is none }
+  claim if fails OutsideDeck(refusal) and @meaning_of(step) is some(action) {
+    action == :move_to(refusal.target) and is_accurate(refusal, @deck)
+  }
+
   match step {
     :move_to(target) => {
       check_target(@deck, target)
@@ -377,6 +433,7 @@ fn Handler.check_layout_allows(self, action: Action) fails Refused {
 fn Handler.perform(edit self, step: Action) fails Stopped {
   proved require is_allowed(@deck, step)
   proved require step is :move_to(_) or @steps_done > 0
+  proved require @layout_allows(step)
 
   claim before Link.transmit(_, command) { may_transmit(old @deck, command) }
   claim before Arm.send(arm, _) { may_send(old @deck, old @position(), arm) }
@@ -425,6 +482,15 @@ fn Handler.perform(edit self, step: Action) fails Stopped {
   claim if succeeds {
     last Link.await_acknowledgement returned actual and @position() == actual
   }
+
+  // A step is counted in the volumes once it's confirmed, and not otherwise.
+  claim if succeeds {
+    @has_counted(old @worktable, [step])
+  } else {
+    identical(@worktable, old @worktable)
+  }
+
+  claim @total() == (old self).total()
 
   arm = @arm.take() else fail (@stop else panic("a run without an arm has stopped"))
   @arm = carry_out(arm, step) catch stopped {
@@ -538,6 +604,38 @@ spec fn Handler.meaning_of(self, step: Step) -> Action? {
     :dispense(volume) => :dispense(volume)
   }
 }
+
+spec fn Handler.meanings_of(self, steps: [Step]) -> [Action] {
+  steps.filter_map(step => @meaning_of(step))
+}
+
+// The step names no unknown well, and is allowed by what the earlier ones would leave.
+spec fn Handler.fits(self, steps: [Step], index: Int) -> Bool {
+  0 <= index < steps.size
+    and @meaning_of(steps[index]) is some(action)
+    and if @worktable is some(table) { table.allows_after(@meanings_of(steps[..index]), action) }
+}
+
+spec fn Handler.is_first_at_fault(self, steps: [Step], number: Int) -> Bool {
+  1 <= number <= steps.size
+    and not @fits(steps, number - 1)
+    and every index in 0..number - 1 { @fits(steps, index) }
+}
+
+spec fn Handler.layout_allows(self, action: Action) -> Bool {
+  if @worktable is some(table) { table.allows(action) } else { true }
+}
+
+// The volumes are what `earlier` comes to after those actions.
+spec fn Handler.has_counted(self, earlier: Worktable?, done: [Action]) -> Bool {
+  if earlier is some(start) {
+    @worktable is some(now) and now.follows(start, done)
+  } else {
+    @worktable is none
+  }
+}
+
+internal spec fn Handler.total(self) -> Int? { @worktable?.total() }
 
 spec fn Handler.place_in(self, piece: Str, well: Str, height: Millimeters) -> Position? {
   bottom = try @worktable?.bottom_of(piece, well)

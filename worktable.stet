@@ -12,15 +12,29 @@ pub type Action = move_to(Position) | aspirate(Microliters) | dispense(Microlite
 pub data Well { piece: Size, cell: Cell }
 
 pub type Worktable {
-  layout: Frozen<Layout>,  // shared with the copy that a list is tried out on
+  pub readonly layout: Frozen<Layout>,  // shared with the copy that a list is tried out on
   pub readonly deck: Deck,
-  tip: Position? = none,  // the latest move's target
+  pub readonly tip: Position? = none,  // the latest move's target
   pub readonly pipette: Volume,
   wells: Map<Well, Volume>,  // A well that isn't here is empty.
 }
   claim @layout.is_sound(@deck.safe_z)
 
+  // Nothing is ever above its capacity. A Volume can't be below empty.
+  claim @pipette <= @layout.pipette_capacity
+  claim every well, held in @wells {
+    well.piece < @layout.pieces.size and held <= @layout.pieces[well.piece].capacity
+  }
+
 pub fn Worktable.new(layout: Layout, deck: Deck) -> Worktable fails BadLayout {
+  claim succeeds == layout.is_sound(deck.safe_z)
+  claim if succeeds {
+    identical(result.layout.value, layout)
+      and result.deck == deck
+      and result.tip is none
+      and result.pipette == layout.pipette_starting_volume
+  }
+
   check_layout(layout, deck)
 
   var wells = Map<Well, Volume>()
@@ -36,27 +50,43 @@ pub fn Worktable.new(layout: Layout, deck: Deck) -> Worktable fails BadLayout {
 }
 
 pub fn Worktable.well_named(self, piece: Str, well: Str) -> Well? {
+  claim never panics
+
   index = try @layout.pieces.find_where(each => each.name == piece)
   Well { piece: index, cell: try @layout.pieces[index].cell_named(well) }
 }
 
 // Returns the middle of a well's floor, or none if there's no such piece or well.
 pub fn Worktable.bottom_of(self, piece: Str, well: Str) -> Position? {
+  claim never panics
+
   found = try @well_named(piece, well)
   @layout.pieces[found.piece].bottom_of(found.cell)
 }
 
 pub fn Worktable.volume_of(self, well: Well) -> Volume { @wells.get(well) else 0 }
 
+pub fn Worktable.well_at_tip(self) -> Well? { well_at(@layout.pieces, @deck, @tip) }
+
 // Returns the well that the tip is at, at any height.
-pub fn Worktable.well_at_tip(self) -> Well? {
-  tip = try @tip
-  index = try @layout.pieces.find_where(piece => piece.is_under(tip))
-  Well { piece: index, cell: try @layout.pieces[index].cell_around(tip, @deck.tolerance) }
+fn well_at(pieces: [Piece], deck: Deck, tip: Position?) -> Well? {
+  claim if result is some(well) {
+    tip is some(position)
+      and well.piece < pieces.size
+      and pieces[well.piece].is_within(well.cell, position, deck.tolerance)
+  }
+
+  claim never panics
+
+  position = try tip
+  index = try pieces.find_where(piece => piece.is_under(position))
+  Well { piece: index, cell: try pieces[index].cell_around(position, deck.tolerance) }
 }
 
 // Fails if the action can't be taken next.
 pub fn Worktable.check(self, action: Action) fails Reason {
+  claim succeeds == @allows(action)
+
   match action {
     :move_to(target) => @check_move(target)
     :aspirate(volume) => @check_aspirate(volume)
@@ -66,6 +96,11 @@ pub fn Worktable.check(self, action: Action) fails Reason {
 
 // Counts an action that has passed `check`.
 pub fn Worktable.record(edit self, action: Action) {
+  proved require @allows(action)
+
+  claim @follows(old self, [action])
+  claim @total() == (old self).total()
+
   match action {
     :move_to(target) => @tip = target
     :aspirate(volume) => {
@@ -109,6 +144,8 @@ fn Worktable.check_dispense(self, volume: Microliters) fails Reason {
 }
 
 fn Worktable.site(self, well: Well) -> Site {
+  proved require well.piece < @layout.pieces.size
+
   Site { piece: @layout.pieces[well.piece].name, well: well.cell.name() }
 }
 
@@ -119,4 +156,79 @@ fn Worktable.site_at_tip(self) -> Site? {
 
 fn site_of(piece: Piece, position: Position) -> Site {
   Site { piece: piece.name, well: piece.cell_around(position, 0).map(cell => cell.name()) }
+}
+
+// All the liquid that there is, in nanoliters.
+pub spec fn Worktable.total(self) -> Int {
+  @pipette.units + @wells.values().sum(held => held.units)
+}
+
+pub spec fn Worktable.allows(self, action: Action) -> Bool { @allows_after([], action) }
+
+// Each action is allowed by what the earlier ones would leave.
+pub spec fn Worktable.allows_all(self, actions: [Action]) -> Bool {
+  every index in 0..actions.size { @allows_after(actions[..index], actions[index]) }
+}
+
+pub spec fn Worktable.allows_after(self, done: [Action], action: Action) -> Bool {
+  if action is :move_to(target) {
+    return every piece in @layout.pieces { piece.is_clear(target, @deck.tolerance) }
+  }
+
+  tip = @tip_after(done) else return false
+  well = well_at(@layout.pieces, @deck, tip) else return false
+  piece = @layout.pieces[well.piece]
+  (action is :dispense(_) or tip.z < piece.top)
+    and 0 <= @held_after(done, well) - drawn_by(action) <= piece.capacity.units
+    and 0 <= @pipette_after(done) + drawn_by(action) <= @layout.pipette_capacity.units
+}
+
+// This is what `start` comes to after those actions.
+pub spec fn Worktable.follows(self, start: Worktable, done: [Action]) -> Bool {
+  identical(@layout, start.layout)
+    and @deck == start.deck
+    and @tip == start.tip_after(done)
+    and @pipette.units == start.pipette_after(done)
+    and every well: Well { @volume_of(well).units == start.held_after(done, well) }
+}
+
+spec fn Worktable.tip_after(self, done: [Action]) -> Position? {
+  latest = done.last() else return @tip
+  if latest is :move_to(target) { target } else { @tip_after(done[..done.size - 1]) }
+}
+
+spec fn Worktable.pipette_after(self, done: [Action]) -> Int {
+  @pipette.units + done.sum(action => drawn_by(action))
+}
+
+spec fn Worktable.held_after(self, done: [Action], well: Well) -> Int {
+  latest = done.last() else return @volume_of(well).units
+  earlier = done[..done.size - 1]
+  is_here = well_at(@layout.pieces, @deck, @tip_after(earlier)) == well
+  @held_after(earlier, well) - if is_here { drawn_by(latest) } else { 0 }
+}
+
+// The nanoliters that go from the well to the pipette.
+spec fn drawn_by(action: Action) -> Int {
+  match action {
+    :move_to(_) => 0
+    :aspirate(volume) => volume.units
+    :dispense(volume) => -volume.units
+  }
+}
+
+pub proof fn judges_alike(start: Worktable, done: [Action], now: Worktable, action: Action) {
+  require now.follows(start, done)
+  claim now.allows(action) == start.allows_after(done, action)
+}
+
+pub proof fn follows_on(
+  start: Worktable,
+  done: [Action],
+  now: Worktable,
+  action: Action,
+  next: Worktable,
+) {
+  require now.follows(start, done), next.follows(now, [action])
+  claim next.follows(start, done + [action])
 }
