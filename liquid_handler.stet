@@ -74,6 +74,9 @@ claim never uses Serial.read except [Link.await_acknowledgement]
 claim never uses Link.await_acknowledgement except [Arm.connect, Sent.confirm]
 claim never uses Arm.connect except [connect]
 
+// Every command after the hello belongs to a step that the layout allowed, and that gets counted.
+claim never uses Arm.send except [Handler.perform]
+
 pub type Step =
   | move_to(Position)
   | move_to_well(piece: Text, well: Text)
@@ -146,6 +149,21 @@ pub unique type Handler {
     }
   }
 
+  // No command sends the tip into labware, and no liquid is made or lost.
+  claim every pub method {
+    before Arm.send(arm, command) {
+      keeps_clear((old self).layout(), old @deck, arm.target, command)
+    }
+  }
+
+  claim every pub method {
+    identical(@layout(), (old self).layout()) and @total() == (old self).total()
+  }
+
+  claim every pub method {
+    if fails Refused(_) { Serial.write never called and identical(self, old self) }
+  }
+
 // Starts a run, and moves nothing. `timeout` is how long each command may take. With a layout, each
 // step is also checked against its labware and its volumes.
 pub fn connect(deck: Deck, timeout: Duration = 30s, layout: Layout? = none) -> Handler
@@ -155,7 +173,9 @@ pub fn connect(deck: Deck, timeout: Duration = 30s, layout: Layout? = none) -> H
   // Unless the layout is refused, the hello is tried once, and connecting fails only with that
   // attempt's report.
   claim Arm.connect.calls.size == if fails BadLayout(_) { 0 } else { 1 }
-  claim if fails BadLayout(_) { layout is not none and Serial.write never called }
+  claim (fails BadLayout) == (layout is some(given) and not given.is_sound(deck.safe_z))
+  claim if fails BadLayout(_) { Serial.write never called }
+  claim if succeeds { identical(result.layout(), layout) }
   claim if fails Stopped(report) { Arm.connect failed report }
   claim if succeeds {
     result.deck == deck and result.steps_done == 0 and result.stop is none
@@ -171,12 +191,22 @@ pub fn Handler.position(self) -> Position? { @arm?.acknowledged }
 // Returns what the pipette holds after the confirmed steps, or none if that's unknown: the run has
 // no layout, or stopped on an aspiration or a dispense that may have been carried out.
 pub fn Handler.pipette_volume(self) -> Volume? {
+  claim result == if @is_in_doubt() { none } else { @worktable?.pipette }
+
   if @has_lost_count() { none } else { @worktable?.pipette }
 }
 
 // The same for a well, of which only the one at the tip can be unknown. It fails if the layout has
 // no such well.
 pub fn Handler.well_volume(self, piece: Str, well: Str) -> Volume? fails Refused {
+  claim if @worktable is some(table) and table.well_named(piece, well) is some(found) {
+    succeeds
+      and (result is none) == (@is_in_doubt() and table.well_at_tip() == found)
+      and (result is none or result == table.volume_of(found))
+  } else {
+    fails
+  }
+
   if @worktable is some(table) and table.well_named(piece, well) is some(found) {
     return if @has_lost_count() and table.well_at_tip() == found {
       none
@@ -212,6 +242,12 @@ pub fn Handler.move_to(edit self, target: Position) fails OutsideDeck | Refused 
   claim never uses Link.transmit except [Handler.perform]
   claim @steps_done == old @steps_done + if succeeds { 1 } else { 0 }
 
+  claim (fails Refused)
+    == (old @stop is none
+      and (old @deck).allows(target)
+      and not (old self).layout_allows(:move_to(target)))
+  claim @has_counted(old @worktable, if succeeds { [:move_to(target)] } else { [] })
+
   if @stop is some(stopped) { fail stopped }
   check_target(@deck, target)
   @check_layout_allows(:move_to(target))
@@ -221,6 +257,21 @@ pub fn Handler.move_to(edit self, target: Position) fails OutsideDeck | Refused 
 // Moves the tip to the center of a well such as "B3", at `height` above its floor.
 pub fn Handler.move_to_well(edit self, piece: Str, well: Str, height: Millimeters = default_height)
     fails OutsideDeck | Refused | Stopped uses Serial, Clock, tasks {
+  // It's one `move_to`, unless the well is unknown or the target is outside the deck.
+  spec step = Step.move_to_well_at(piece, well, height)
+  spec place = (old self).place_in(piece, well, height)
+  claim (fails OutsideDeck) == (old @stop is none and (old self).is_outside(step))
+  claim before Handler.move_to(_, target) { target == place }
+  claim Handler.move_to.calls.size
+    == if old @stop is none and place is some(target) and (old @deck).allows(target) {
+      1
+    } else {
+      0
+    }
+
+  claim succeeds == Handler.move_to returned _
+  claim never uses Link.transmit except [Handler.move_to]
+
   if @stop is some(stopped) { fail stopped }
   target = @target_in(piece, well, height) catch Reason(reason) { fail Refused { reason } }
   @move_to(target)
@@ -235,6 +286,11 @@ pub fn Handler.aspirate(edit self, volume: Microliters) fails NoMoveYet | Refuse
   claim Serial.write.calls.size <= 1
   claim if succeeds { Serial.write called }
   claim @steps_done == old @steps_done + if succeeds { 1 } else { 0 }
+  claim (fails Refused)
+    == (old @stop is none
+      and old @steps_done > 0
+      and not (old self).layout_allows(:aspirate(volume)))
+  claim @has_counted(old @worktable, if succeeds { [:aspirate(volume)] } else { [] })
 
   @check_has_moved()
   @check_layout_allows(:aspirate(volume))
@@ -250,6 +306,11 @@ pub fn Handler.dispense(edit self, volume: Microliters) fails NoMoveYet | Refuse
   claim Serial.write.calls.size <= 1
   claim if succeeds { Serial.write called }
   claim @steps_done == old @steps_done + if succeeds { 1 } else { 0 }
+  claim (fails Refused)
+    == (old @stop is none
+      and old @steps_done > 0
+      and not (old self).layout_allows(:dispense(volume)))
+  claim @has_counted(old @worktable, if succeeds { [:dispense(volume)] } else { [] })
 
   @check_has_moved()
   @check_layout_allows(:dispense(volume))
@@ -278,6 +339,13 @@ pub fn Handler.run(edit self, steps: [Step]) fails OutsideDeck | NoMoveYet | Ref
   claim (fails NoMoveYet) == (old @stop is none and is_safe and is_too_early)
   claim if fails NoMoveYet { Serial.write never called }
 
+  // Failing that too, it's refused at the first step that doesn't fit the layout.
+  spec does_fit = every index in 0..steps.size { (old self).fits(steps, index) }
+  claim (fails Refused) == (old @stop is none and is_safe and not is_too_early and not does_fit)
+  claim if fails Refused(refusal) {
+    refusal.step is some(number) and (old self).is_first_at_fault(steps, number)
+  }
+
   // The steps are taken once each and in order, and nothing else is sent. Success means that all of
   // them were confirmed.
   claim before Handler.perform(_, action) {
@@ -294,6 +362,7 @@ pub fn Handler.run(edit self, steps: [Step]) fails OutsideDeck | NoMoveYet | Ref
   // A step that fails isn't counted, so `steps_done` says where the list stopped.
   claim @steps_done
     == old @steps_done + Handler.perform.calls.size - if Handler.perform failed { 1 } else { 0 }
+  claim @has_counted(old @worktable, (old self).meanings_of(steps)[..@steps_done - old @steps_done])
 
   if @stop is some(stopped) { fail stopped }
 
@@ -439,6 +508,10 @@ fn Handler.perform(edit self, step: Action) fails Stopped {
   claim before Arm.send(arm, _) { may_send(old @deck, old @position(), arm) }
   claim before Link.transmit(_, command) {
     may_transfer(old @deck, (old self).destination(), command)
+  }
+
+  claim before Arm.send(arm, command) {
+    keeps_clear((old self).layout(), old @deck, arm.target, command)
   }
 
   claim @deck == old @deck
@@ -634,6 +707,31 @@ spec fn Handler.has_counted(self, earlier: Worktable?, done: [Action]) -> Bool {
     @worktable is none
   }
 }
+
+// The run stopped on liquid, and not because the handler turned it down without acting.
+spec fn Handler.is_in_doubt(self) -> Bool {
+  @stop is some(Stopped { command: :aspirate(_) | :dispense(_), cause, .. })
+    and (cause is not :rejected(_) or cause is :rejected(:hardware_fault(_)))
+}
+
+// A command that moves the arm, which was told to be at `from`, leaves it clear of every piece.
+internal spec fn keeps_clear(
+  layout: Layout?,
+  deck: Deck,
+  from: Position,
+  command: Command,
+) -> Bool {
+  given = layout else return true
+  every piece in given.pieces {
+    match command {
+      :move_z(z) => piece.is_clear(Position { ..from, z }, deck.tolerance)
+      :move_xy(_, _) => from.z - deck.tolerance >= piece.top
+      :hello | :aspirate(_) | :dispense(_) => true
+    }
+  }
+}
+
+internal spec fn Handler.layout(self) -> Layout? { @worktable?.layout.value }
 
 internal spec fn Handler.total(self) -> Int? { @worktable?.total() }
 

@@ -3,16 +3,21 @@
 // importers can't see it.
 
 import ./arm { Arm, is_within_limits }
-import ./deck { Deck, Microliters, Position }
+import ./deck { Deck, Microliters, Millimeters, Position }
 import ./link { Link, is_idle }
-import ./liquid_handler { Step }
+import ./liquid_handler { Layout, Step, keeps_clear }
 import ./protocol { FrameReader, Request, frame_size }
 
-pub type Call = move_to(Position) | aspirate(Microliters) | dispense(Microliters) | run(List<Step>)
+pub type Call =
+  | move_to(Position)
+  | move_to_well(Text, Text, Millimeters)
+  | aspirate(Microliters)
+  | dispense(Microliters)
+  | run(List<Step>)
 
 // Stands for any script, even one that ignores its failures and carries on. The line may answer
 // anything at all.
-pub fn any_script(deck: Deck, timeout: Duration, calls: [Call]) {
+pub fn any_script(deck: Deck, timeout: Duration, layout: Layout?, calls: [Call]) {
   // X and Y move only if the last acknowledged Z is at or above the safe height.
   claim before Link.transmit(_, command) {
     if command is :move_xy(_, _) {
@@ -47,8 +52,12 @@ pub fn any_script(deck: Deck, timeout: Duration, calls: [Call]) {
   // The arm is never told to go outside the deck.
   claim before Link.transmit(_, command) { is_within_limits(deck, command) }
 
-  var handler = liquid_handler.connect(deck, timeout)
+  // Nor into labware. `clear_means_no_hit` says that this allows for a whole tolerance.
+  claim before Arm.send(arm, command) { keeps_clear(layout, deck, arm.target, command) }
+
+  var handler = liquid_handler.connect(deck, timeout, layout)
   for call in calls {
+    invariant identical(handler.layout(), layout)
     invariant if handler.stop is none {
       not (last Link.transmit(_, previous) returned _ and previous is :move_xy(_, _))
     }
@@ -65,6 +74,7 @@ pub fn any_script(deck: Deck, timeout: Duration, calls: [Call]) {
 
     match call {
       :move_to(target) => handler.move_to(target) catch _ {}
+      :move_to_well(piece, well, height) => handler.move_to_well(piece, well, height) catch _ {}
       :aspirate(volume) => handler.aspirate(volume) catch _ {}
       :dispense(volume) => handler.dispense(volume) catch _ {}
       :run(steps) => handler.run(steps) catch _ {}
