@@ -43,6 +43,14 @@ internal fn Cell.name(self) -> Text { "{Char(u8('A' + @row))}{@column + 1}" }
 // Finds a well by its name, such as B3 or B03.
 internal fn Piece.cell_named(self, name: Str) -> Cell? {
   claim if result is some(cell) { @has(cell) }
+  claim every cell: Cell {
+    (result == cell)
+      == (@has(cell)
+        and name.bytes.first() is some(letter)
+        and letter == 'A' + cell.row
+        and name.bytes[1..].parse_digits(10) == cell.column + 1)
+  }
+
   claim never panics
 
   row = Int(try name.bytes.first()) - Int('A')
@@ -176,8 +184,12 @@ internal spec fn Piece.is_within(
   margin: Millimeters,
 ) -> Bool {
   @has(cell)
-    and ((position.x - @a1.x - @spacing.x * cell.column).abs() + margin) * 2 <= @opening.x
-    and ((position.y - @a1.y - @spacing.y * cell.row).abs() + margin) * 2 <= @opening.y
+    and margin * 2 - @opening.x
+      <= (position.x - @a1.x - @spacing.x * cell.column) * 2
+      <= @opening.x - margin * 2
+    and margin * 2 - @opening.y
+      <= (position.y - @a1.y - @spacing.y * cell.row) * 2
+      <= @opening.y - margin * 2
 }
 
 spec fn Profile.surrounds(self, index: Int, at: Millimeters, margin: Millimeters) -> Bool {
@@ -200,6 +212,19 @@ internal spec fn Piece.is_solid_at(self, point: Position) -> Bool {
     and @min.x < point.x < @max.x
     and @min.y < point.y < @max.y
     and (point.z < @floor or every cell: Cell { not @is_within(cell, point, 0) })
+}
+
+// A position is inside at most one opening, and is then over the box.
+internal proof fn openings_are_apart(
+  piece: Piece,
+  position: Position,
+  margin: Millimeters,
+  a: Cell,
+  b: Cell,
+) {
+  require piece.has_walls(), margin >= 0, piece.is_within(a, position, margin)
+  claim piece.is_under(position)
+  claim if piece.is_within(b, position, margin) { a == b }
 }
 
 // A tip that comes down to a clear target meets nothing, even if it's a whole tolerance off.

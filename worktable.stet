@@ -1,7 +1,7 @@
 // What a run knows about its labware and its liquid, and which steps that allows.
 
 import ./deck { Deck, Microliters, Position, Volume }
-import ./labware { Cell, Piece }
+import ./labware { Cell, Piece, openings_are_apart }
 import ./layout { BadLayout, Layout, check_layout }
 import ./refusal { Reason, Site }
 
@@ -35,11 +35,43 @@ pub fn Worktable.new(layout: Layout, deck: Deck) -> Worktable fails BadLayout {
       and result.pipette == layout.pipette_starting_volume
   }
 
+  // A well starts with what it's given, or else with nothing.
+  claim if succeeds {
+    every index, piece in layout.pieces {
+      every given in piece.starting_volumes {
+        piece.cell_named(given.0) is some(cell)
+          and result.volume_of(Well { piece: index, cell }) == given.1
+      }
+    }
+  }
+
+  claim if succeeds {
+    every well, held in result.wells { is_given(layout.pieces[well.piece], well.cell, held) }
+  }
+
   check_layout(layout, deck)
 
   var wells = Map<Well, Volume>()
   for index, piece in layout.pieces {
-    for (name, volume) in piece.starting_volumes {
+    invariant every well, held in wells {
+      well.piece < index and is_given(layout.pieces[well.piece], well.cell, held)
+    }
+
+    invariant every earlier in 0..index {
+      is_loaded(wells, earlier, layout.pieces[earlier], layout.pieces[earlier].starting_volumes)
+    }
+
+    for at, (name, volume) in piece.starting_volumes {
+      invariant every well, held in wells {
+        well.piece <= index and is_given(layout.pieces[well.piece], well.cell, held)
+      }
+
+      invariant every earlier in 0..index {
+        is_loaded(wells, earlier, layout.pieces[earlier], layout.pieces[earlier].starting_volumes)
+      }
+
+      invariant is_loaded(wells, index, piece, piece.starting_volumes[..at])
+
       cell = piece.cell_named(name) else panic("the layout has been checked")
       wells[Well { piece: index, cell }] = volume
     }
@@ -50,6 +82,17 @@ pub fn Worktable.new(layout: Layout, deck: Deck) -> Worktable fails BadLayout {
 }
 
 pub fn Worktable.well_named(self, piece: Str, well: Str) -> Well? {
+  claim every index, each in @layout.pieces {
+    if each.name == piece {
+      if each.cell_named(well) is some(cell) {
+        result == Well { piece: index, cell }
+      } else {
+        result is none
+      }
+    }
+  }
+
+  claim if result is some(found) { @layout.pieces[found.piece].name == piece }
   claim never panics
 
   index = try @layout.pieces.find_where(each => each.name == piece)
@@ -58,6 +101,14 @@ pub fn Worktable.well_named(self, piece: Str, well: Str) -> Well? {
 
 // Returns the middle of a well's floor, or none if there's no such piece or well.
 pub fn Worktable.bottom_of(self, piece: Str, well: Str) -> Position? {
+  claim (result is none) == (@well_named(piece, well) is none)
+  claim if result is some(bottom) and @well_named(piece, well) is some(found) {
+    named = @layout.pieces[found.piece]
+    bottom.x == named.a1.x + named.spacing.x * found.cell.column
+      and bottom.y == named.a1.y + named.spacing.y * found.cell.row
+      and bottom.z == named.floor
+  }
+
   claim never panics
 
   found = try @well_named(piece, well)
@@ -156,6 +207,37 @@ fn Worktable.site_at_tip(self) -> Site? {
 
 fn site_of(piece: Piece, position: Position) -> Site {
   Site { piece: piece.name, well: piece.cell_around(position, 0).map(cell => cell.name()) }
+}
+
+spec fn is_given(piece: Piece, cell: Cell, volume: Volume) -> Bool {
+  any given in piece.starting_volumes { piece.cell_named(given.0) == cell and given.1 == volume }
+}
+
+spec fn is_loaded(
+  wells: Map<Well, Volume>,
+  index: Size,
+  piece: Piece,
+  volumes: [(Text, Volume)],
+) -> Bool {
+  every given in volumes {
+    piece.cell_named(given.0) is some(cell) and wells.get(Well { piece: index, cell }) == given.1
+  }
+}
+
+// If the tip is at least the tolerance inside a well's opening, that's the well that's found.
+pub proof fn finds_the_well(table: Worktable, tip: Position, well: Well) {
+  require well.piece < table.layout.pieces.size
+  require table.layout.pieces[well.piece].is_within(well.cell, tip, table.deck.tolerance)
+  claim well_at(table.layout.pieces, table.deck, tip) == well
+
+  piece = table.layout.pieces[well.piece]
+  openings_are_apart(
+    piece,
+    tip,
+    table.deck.tolerance,
+    well.cell,
+    piece.cell_around(tip, table.deck.tolerance) else well.cell,
+  )
 }
 
 // All the liquid that there is, in nanoliters.
