@@ -119,7 +119,7 @@ test "an arm that dips while it crosses the deck stops the run" with liquid_hand
 }
 ```
 
-It can also be knocked aside, restarted, unplugged or given noise. [liquid_handler.fakes](liquid_handler.fakes) describes each of those, and what it records.
+It knows nothing of your layout, so if the pipette starts with liquid, say `with Serial = SimulatedHandler.new(held: 30)`. It can also be knocked aside, restarted, unplugged or given noise. [liquid_handler.fakes](liquid_handler.fakes) describes each of those, and what it records.
 
 ## What's proved
 These hold within one run, for any script and whatever the line answers.

@@ -48,8 +48,9 @@ const origin = Position { x: 0, y: 0, z: 0 }
 // This is well under `Serial.read`'s time limit, so that a quiet read ends by itself.
 const longest_read_ms = 50
 
-pub fn SimulatedHandler.new(start: Position = origin) -> SimulatedHandler {
-  SimulatedHandler { commanded: start }
+// `held` is what the pipette starts with.
+pub fn SimulatedHandler.new(start: Position = origin, held: Microliters = 0) -> SimulatedHandler {
+  SimulatedHandler { commanded: start, held }
 }
 
 // Returns where the arm really is.

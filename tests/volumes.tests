@@ -3,7 +3,7 @@
 import ../deck { Microliters, at, bench }
 import ../labware { Opening, Piece, Point, plate, trough }
 import ../layout { Layout, layout_of, trough_and_plate }
-import ../liquid_handler { Handler, Refused, Serial, Site, Step, Stopped }
+import ../liquid_handler { Handler, Refused, Serial, SimulatedHandler, Site, Step, Stopped }
 import ../protocol { Reply, Request }
 
 with liquid_handler
@@ -140,6 +140,13 @@ test "a run starts with the layout's volumes, which may be more than one command
   expect handler.pipette_volume() == 30
   handler.run([:move_to_well("trough", "A1"), :aspirate(970)])
   expect handler.well_volume("trough", "A1") == 3_999_030 and handler.pipette_volume() == 1000
+}
+
+test "a pipette that starts with liquid can dispense it"
+    with Serial = SimulatedHandler.new(held: 30) {
+  var handler = start(Layout { ..trough_and_plate, pipette_starting_volume: 30 })
+  handler.run([:move_to_well("plate", "A1"), :dispense(30)])
+  expect handler.well_volume("plate", "A1") == 30 and Serial.held == 0
 }
 
 test "a well that isn't in the layout can't be read" {
