@@ -127,10 +127,19 @@ These hold within one run, for any script and whatever the line answers.
 **Safety**
 - No command moves X or Y unless the last acknowledged Z is at or above the safe height.
 - A command is sent only once the one before it has been acknowledged within tolerance of its target on every axis, including the axes that it didn't move. When `move_to` succeeds, the arm was acknowledged within tolerance of the position that you gave.
-- A target outside the deck limits is refused before anything is sent, even if it's the last of a list. No other target is refused as outside, and no command has a coordinate outside the limits. The refusal gives the first such target, its first axis that's outside, and that axis's limits.
+- A target outside the deck limits is refused before anything is sent, even if it's the last of a list. No other target is refused as outside, and no command has a coordinate outside the limits. The refusal gives the first such target, its first axis that's outside, and that axis's limits, unless it's a named move whose Z is beyond a frame's range.
 - If a position report is found for the X and Y move that's under way, and it's below the safe height, the run stops with that position, whatever follows. No other position report stops a run.
 - No command lowers the arm by more than the tolerance while it's more than the tolerance outside the deck in X or Y. That goes by where it was found, or last told to be. Once its hello is acknowledged, `connect` fails only for an arm that's that far outside and that far above the top, and the report has its position.
 - Liquid moves only if this run's latest move succeeded, and the last acknowledgement is within tolerance of the position that you gave it. An aspiration or a dispense before the first move is refused with nothing sent, and so is a list that begins with one. No other call gets that refusal.
+
+**Labware and volumes**
+- A layout is refused, with nothing sent, exactly when it has one of the faults above.
+- No command sends the tip into labware, even if it stops a whole tolerance off target. X and Y move only at a height that clears every top, and a Z command's target has no solid within the tolerance of it, or above that.
+- A named move goes to that well's center, at its height above the floor.
+- Liquid moves only at a well, and is drawn only below its top. No command takes a well or the pipette below empty or above its capacity.
+- The volumes start as the layout gives them. Each confirmed aspiration or dispense moves its volume between the pipette and the well at the tip, and nothing else changes them. So their total stays the same.
+- The pipette and the well at the tip read as unknown exactly when the run stopped on an aspiration or a dispense, for any cause but a rejection after which nothing has moved. Otherwise they read as counted.
+- A step is `Refused` only if its well is unknown, its target isn't at least the tolerance above, beside or inside a well of each piece, or it breaks those rules for liquid. Nothing is then sent or changed. A list is refused with the number of its first such step, going by what the earlier ones would leave.
 
 **Steps**
 - A call sends its steps once each and in order, and nothing else. A move is Z to the travel height, across, and Z to the target, or just the last if X and Y stay the same. An aspiration or a dispense is one frame, with the volume that you gave.
@@ -150,6 +159,7 @@ These hold within one run, for any script and whatever the line answers.
 ## Where the proofs stop
 - They're about the bytes that the package writes and reads. They can't stop a program from using `Serial` itself, or a handler from misreporting its position.
 - They go by the last acknowledgement, and not by where the arm has been knocked since.
+- They go by the layout, and not by what's really on the deck or in a well.
 - Low travel is only noticed if the handler reports it, and that report arrives undamaged.
 - They start afresh at each `connect`, which accepts an arm that's outside the deck unless it's also too high. The first move takes it to the travel height where it stands, and brings it in.
 - They don't cover when the handler acts. A command that reached it whole may still be under way when you connect again.
@@ -162,6 +172,8 @@ These hold within one run, for any script and whatever the line answers.
 - That the checksum catches damage: any one or two bits, and samples of a changed byte.
 - That no reply is lost between the line and the frame reader, and so that a sound handler finishes a script. That's compared with a plain model, on generated decks and steps.
 - That `connect` succeeds straight after a cut command, on the simulated handler and on the demo's stand-in.
+- That a target is refused as inside labware only if some point within tolerance of it really is, and which `reason`, names and volumes a refusal gives. The reason, and the volume or room, are compared with a model that tries every point, on generated labware.
+- Which fault a `BadLayout` names, and that `move_to_well` goes 1 mm above the floor if it's given no height.
 - That a timeout is noticed within 100 ms, and that a write that hangs is given up after 5 s.
 - The words of the reports and refusals, whether a failed read or write is blamed on the line or on a cancel, and where a report says that the arm was last seen.
 - That `backoff.retry` doesn't repeat a script that has sent a command after connecting.
@@ -170,4 +182,4 @@ These hold within one run, for any script and whatever the line answers.
 - The simulated handler, and the demo's provider on a pseudo-terminal. Nothing has been run on real hardware.
 
 ## What's checked at run time
-A `Deck` whose limits contradict each other, or a number beyond a frame's range (about 2 km or 2 L), is caught by the compiler or by a panic where you make the value.
+A `Deck` whose limits contradict each other, a number beyond a frame's range (about 2 km, or 2 L in one command), a negative volume, or a `Piece` with too many rows or columns, none, or an opening of no width, is caught by the compiler or by a panic where you make the value.

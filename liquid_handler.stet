@@ -261,6 +261,10 @@ pub fn Handler.move_to_well(edit self, piece: Str, well: Str, height: Millimeter
   spec step = Step.move_to_well_at(piece, well, height)
   spec place = (old self).place_in(piece, well, height)
   claim (fails OutsideDeck) == (old @stop is none and (old self).is_outside(step))
+  claim if fails OutsideDeck(refusal) and place is some(target) {
+    refusal.target == target and is_accurate(refusal, old @deck)
+  }
+
   claim before Handler.move_to(_, target) { target == place }
   claim Handler.move_to.calls.size
     == if old @stop is none and place is some(target) and (old @deck).allows(target) {
@@ -271,6 +275,11 @@ pub fn Handler.move_to_well(edit self, piece: Str, well: Str, height: Millimeter
 
   claim succeeds == Handler.move_to returned _
   claim never uses Link.transmit except [Handler.move_to]
+  claim @steps_done == old @steps_done + if succeeds { 1 } else { 0 }
+  claim @has_counted(
+    old @worktable,
+    if succeeds and place is some(target) { [:move_to(target)] } else { [] },
+  )
 
   if @stop is some(stopped) { fail stopped }
   target = @target_in(piece, well, height) catch Reason(reason) { fail Refused { reason } }
