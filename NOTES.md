@@ -1,7 +1,8 @@
 # Notes
 
 ## Open questions
-- What should a layout do if it gives one well two different starting volumes, as "B3" and "B03" could? The ticket doesn't say. It's refused, since a guess could overdraw or overfill the well.
+- What should a dispense do if liquid was drawn after an air gap? The ticket has it push the air out first, but that liquid is in the way, so the well would get too much (rules 14 and 16). So it pushes out only the air that it reaches. After "aspirate 100, air gap 10, aspirate 50", a dispense of 30 is sent as 30, one of 50 as 60, and one of 70 as 80.
+- Does air take up room in the pipette? The ticket doesn't say. It does here, since the plunger draws both (rule 14). An air gap or an aspiration is refused as overfilling the pipette if the liquid and the air together wouldn't fit.
 
 ## Rules that must always hold
 1. The arm never travels sideways while it's low. No command that moves X or Y is sent unless the last acknowledged Z is at or above the safe height.
@@ -13,12 +14,14 @@
 7. No step is skipped, repeated or taken out of order, even one that changes nothing. A call that succeeds has had every step confirmed.
 8. Nothing that the handler sends can keep a command waiting past its timeout.
 9. Connecting never moves the arm or any liquid, whatever an earlier run left on the line. A command whose end was lost is never carried out, and doesn't keep the next hello from being heard.
-10. Liquid moves only at a position that this run's script asked for, going by the last acknowledgement.
+10. Liquid moves only at a position that this run's script asked for, going by the last acknowledgement. An air gap asks for the position that it lifts the tip to.
 11. The arm is never told to go down by more than the tolerance while it's more than the tolerance outside the deck in X or Y.
 12. Once the handler has reported low travel, the run sends nothing more.
 13. The tip is never sent into labware, even if it stops a whole tolerance off target.
 14. No command overdraws or overfills a well or the pipette, going by the layout.
 15. Unless one is unknown, the volumes add up to what the run began with.
+16. Air is never counted as liquid. An air gap changes no reading, and a well gets the volume that a dispense asked for.
+17. A script with no air gap sends the commands that it would if air gaps didn't exist.
 
 ## Other rules
 - The deck limits and the tolerance include their ends. One tolerance applies to each axis separately.
@@ -31,14 +34,19 @@
 - A position report never counts as an acknowledgement. A timeout is counted from just after the command's write, which may itself take 5 s, and may be noticed up to 100 ms late.
 - Low travel stops the run as soon as it's reported, with no wait for the move to end, and no tolerance below the safe height. A report that comes after its move's acknowledgement is ignored, since that move is no longer under way.
 - If the caller's own deadline passes during a write, the report blames the line, and not a cancel.
-- A stopped run's report comes before any refusal, and a target outside the deck comes before liquid that's too early. A move to where the arm already is counts as the run's first move.
+- A stopped run's report comes before any refusal, and a target outside the deck comes before liquid or an air gap that's too early. A move to where the arm already is counts as the run's first move.
 - A refusal or a miss names the first axis that's at fault, in the order X, Y, Z.
 - Without a layout, the package doesn't track how much the pipette holds, and it reads as unknown. The handler rejects too large a volume, and that stops the run.
 - A layout's refusal gives its first fault: the pipette's, and then each piece's in order. Names are compared exactly, and case matters.
+- A layout that gives one well two different starting volumes, as "B3" and "B03" could, is refused.
 - An opening's widths are more than zero. A piece with one column ignores its spacing in X, and one with one row its spacing in Y. Any other spacing has to be more than the opening's width.
 - Labware may reach outside the deck, but a move to a well out there is refused as outside the deck. If a move's height takes its Z beyond a frame's range, that refusal shows the end of the range.
 - A well's number may have any number of leading zeros. A refusal prints a known well without them.
-- In a list, a target outside the deck, named or not, and then liquid that's too early, come before the layout's refusals, whichever step they're at. Those two have no step number, and nor has the refusal of a single call.
+- In a list, a target outside the deck, named or not, and then liquid or an air gap that's too early, come before the layout's refusals, whichever step they're at. Those two have no step number, and nor has the refusal of a single call.
 - A target that's within tolerance of two pieces' solids is refused as inside the first in the layout.
 - Every rejection but a hardware fault means that no liquid moved. After any other stop on an aspiration or a dispense, even of nothing, the pipette and that well read as unknown.
-- Each run starts from its own layout's volumes, whatever an earlier run moved.
+- Each run starts from its own layout's volumes and with no air, whatever an earlier run moved.
+- An air gap is one step of two commands, even if it's of nothing or the tip is already high enough: Z to the travel height, and an aspiration. A stop on the first is like one in a move, and a stop on the second like one on any aspiration.
+- An air gap that isn't at a well is refused for that, before its volume is looked at.
+- A dispense and its air go in one command, so it's refused if together they're beyond a frame's range. That comes after its other refusals.
+- A stop's report gives the command as it was sent, so a dispense's volume there includes its air.
