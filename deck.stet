@@ -98,6 +98,11 @@ pub fn Deck.travel_height(self, z: Millimeters) -> Millimeters {
   min(max(z, @safe_z + @tolerance), @max.z)
 }
 
+// Returns the position at the travel height that's straight above this one.
+internal fn Deck.lifted(self, position: Position) -> Position {
+  Position { ..position, z: @travel_height(position.z) }
+}
+
 // Whether an arm is so high that it would have to be lowered to travel, and isn't over the deck.
 pub fn Deck.is_above_and_outside(self, position: Position) -> Bool {
   claim result == (position.z > @max.z + @tolerance and not @is_under(position))

@@ -55,8 +55,8 @@ pub OutsideDeck is Shown {
   }
 }
 
-// An aspiration or a dispense was refused, because this run hasn't yet had a move confirmed.
-// Nothing was sent, and the handler can still be used.
+// An aspiration, a dispense or an air gap was refused, because this run hasn't yet had a move
+// confirmed. Nothing was sent, and the handler can still be used.
 pub data NoMoveYet {}
 
 pub NoMoveYet is Shown {
@@ -83,6 +83,7 @@ pub type Step =
   | move_to_well_at(piece: Text, well: Text, height: Millimeters)
   | aspirate(Microliters)
   | dispense(Microliters)
+  | air_gap(Microliters)
 
 // How far above a well's floor a move goes, unless it says.
 const default_height: Millimeters = 1
@@ -91,7 +92,7 @@ const default_height: Millimeters = 1
 // nothing. To go on, see to the handler and connect again.
 pub unique type Handler {
   pub readonly deck: Deck,
-  pub readonly steps_done: Int = 0,  // the moves, aspirations and dispenses that were confirmed
+  pub readonly steps_done: Int = 0,  // the steps that were confirmed
   pub readonly stop: Stopped? = none,
   arm: Arm?,
   worktable: Worktable?,  // if the run has a layout
@@ -306,12 +307,13 @@ pub fn Handler.aspirate(edit self, volume: Microliters) fails NoMoveYet | Refuse
   @perform(:aspirate(volume))
 }
 
-// Releases liquid where the latest move left the tip.
+// Releases liquid where the latest move left the tip. The same command pushes out any air that's
+// ahead of it.
 pub fn Handler.dispense(edit self, volume: Microliters) fails NoMoveYet | Refused | Stopped
     uses Serial, Clock, tasks {
   claim (fails NoMoveYet) == (old @stop is none and old @steps_done == 0)
   claim if fails NoMoveYet { Serial.write never called }
-  claim before Link.transmit(_, command) { command == :dispense(volume) }
+  claim before Link.transmit(_, command) { command == :dispense((old self).with_air(volume)) }
   claim Serial.write.calls.size <= 1
   claim if succeeds { Serial.write called }
   claim @steps_done == old @steps_done + if succeeds { 1 } else { 0 }
@@ -324,6 +326,14 @@ pub fn Handler.dispense(edit self, volume: Microliters) fails NoMoveYet | Refuse
   @check_has_moved()
   @check_layout_allows(:dispense(volume))
   @perform(:dispense(volume))
+}
+
+// Lifts the tip from a well to the travel height, and draws air there so that it doesn't drip.
+pub fn Handler.air_gap(edit self, volume: Microliters) fails NoMoveYet | Refused | Stopped
+    uses Serial, Clock, tasks {
+  @check_has_moved()
+  @check_layout_allows(:air_gap(volume))
+  @perform(:air_gap(volume))
 }
 
 // Takes the steps in order. The whole list is checked before the first step, so that a mistake near
@@ -344,7 +354,8 @@ pub fn Handler.run(edit self, steps: [Step]) fails OutsideDeck | NoMoveYet | Ref
   }
 
   // Failing that, a run's first step is refused unless it's a move.
-  spec is_too_early = old @steps_done == 0 and steps.first() is some(:aspirate(_) | :dispense(_))
+  spec is_too_early =
+    old @steps_done == 0 and steps.first() is some(:aspirate(_) | :dispense(_) | :air_gap(_))
   claim (fails NoMoveYet) == (old @stop is none and is_safe and is_too_early)
   claim if fails NoMoveYet { Serial.write never called }
 
@@ -380,7 +391,7 @@ pub fn Handler.run(edit self, steps: [Step]) fails OutsideDeck | NoMoveYet | Ref
     _ = @action_for(step) catch Reason(_) { continue }
   }
 
-  if steps.first() is some(:aspirate(_) | :dispense(_)) { @check_has_moved() }
+  if steps.first() is some(:aspirate(_) | :dispense(_) | :air_gap(_)) { @check_has_moved() }
 
   actions = @plan(steps)
   for index, action in actions {
@@ -449,6 +460,8 @@ fn Handler.plan(self, steps: [Step]) -> List<Action> fails OutsideDeck | Refused
         table.check(action)
         table.record(action)
         proof if @worktable is some(start) { follows_on(start, actions, earlier, action, table) }
+      } else {
+        check_without_layout(action)
       }
 
       actions.push(action)
@@ -478,6 +491,7 @@ fn Handler.action_for(self, step: Step) -> Action fails OutsideDeck | Reason {
     :move_to_well_at(piece, well, height) => :move_to(@target_in(piece, well, height))
     :aspirate(volume) => :aspirate(volume)
     :dispense(volume) => :dispense(volume)
+    :air_gap(volume) => :air_gap(volume)
   }
 }
 
@@ -503,10 +517,20 @@ fn Handler.check_has_moved(self) fails NoMoveYet | Stopped {
 }
 
 fn Handler.check_layout_allows(self, action: Action) fails Refused {
-  if @worktable is some(table) {
-    table.check(action) catch reason { fail Refused { reason } }
+  {
+    if @worktable is some(table) { table.check(action) } else { check_without_layout(action) }
+  } catch reason {
+    fail Refused { reason }
   }
 }
+
+// Liquid moves at any target, but an air gap needs a well, and none is known.
+fn check_without_layout(action: Action) fails Reason {
+  if action is :air_gap(_) { fail :not_at_well(none) }
+}
+
+// Returns what the handler has to dispense for that much liquid to come out.
+fn Handler.with_air(self, liquid: Microliters) -> Microliters { liquid + (@worktable?.air else 0) }
 
 fn Handler.perform(edit self, step: Action) fails Stopped {
   proved require is_allowed(@deck, step)
@@ -536,11 +560,12 @@ fn Handler.perform(edit self, step: Action) fails Stopped {
     match step {
       :move_to(target) => command is :move_z(_) or command == :move_xy(target.x, target.y)
       :aspirate(volume) => command == :aspirate(volume)
-      :dispense(volume) => command == :dispense(volume)
+      :dispense(volume) => command == :dispense((old self).with_air(volume))
+      :air_gap(volume) => command is :move_z(_) or command == :aspirate(volume)
     }
   }
 
-  claim if step is not :move_to(_) { Serial.write.calls.size <= 1 }
+  claim if step is :aspirate(_) | :dispense(_) { Serial.write.calls.size <= 1 }
   claim if succeeds { Serial.write called }
 
   // The step's commands go out once each and in order. Success means that all were acknowledged.
@@ -553,7 +578,11 @@ fn Handler.perform(edit self, step: Action) fails Stopped {
   }
 
   claim if succeeds {
-    @arm?.target == if step is :move_to(target) { target } else { old @arm?.target }
+    @arm?.target == match step {
+      :move_to(target) => target
+      :air_gap(_) => (old @arm?.target).map(from => @deck.lifted(from))
+      :aspirate(_) | :dispense(_) => old @arm?.target
+    }
   }
 
   claim if succeeds {
@@ -574,8 +603,9 @@ fn Handler.perform(edit self, step: Action) fails Stopped {
 
   claim @total() == (old self).total()
 
+  stroke: Action = if step is :dispense(volume) { :dispense(@with_air(volume)) } else { step }
   arm = @arm.take() else fail (@stop else panic("a run without an arm has stopped"))
-  @arm = carry_out(arm, step) catch stopped {
+  @arm = carry_out(arm, stroke) catch stopped {
     @stop = stopped
     fail stopped
   }
@@ -591,6 +621,10 @@ fn carry_out(take arm: Arm, step: Action) -> Arm fails Stopped {
     :move_to(target) => travel(arm, target)
     :aspirate(volume) => arm.send(:aspirate(volume)).confirm()
     :dispense(volume) => arm.send(:dispense(volume)).confirm()
+    :air_gap(volume) => {
+      above = arm.deck.lifted(arm.target)
+      travel(arm, above).send(:aspirate(volume)).confirm()
+    }
   }
 }
 
@@ -621,7 +655,8 @@ spec fn Handler.commands_for(self, step: Action) -> [Command] {
     :move_to(to) if to.x == from.x and to.y == from.y => [:move_z(to.z)]
     :move_to(to) => [:move_z(@deck.travel_height(from.z)), :move_xy(to.x, to.y), :move_z(to.z)]
     :aspirate(volume) => [:aspirate(volume)]
-    :dispense(volume) => [:dispense(volume)]
+    :dispense(volume) => [:dispense(@with_air(volume))]
+    :air_gap(volume) => [:move_z(@deck.travel_height(from.z)), :aspirate(volume)]
   }
 }
 
@@ -684,6 +719,7 @@ spec fn Handler.meaning_of(self, step: Step) -> Action? {
     :move_to_well_at(piece, well, height) => :move_to(try @place_in(piece, well, height))
     :aspirate(volume) => :aspirate(volume)
     :dispense(volume) => :dispense(volume)
+    :air_gap(volume) => :air_gap(volume)
   }
 }
 
@@ -695,7 +731,11 @@ spec fn Handler.meanings_of(self, steps: [Step]) -> [Action] {
 spec fn Handler.fits(self, steps: [Step], index: Int) -> Bool {
   0 <= index < steps.size
     and @meaning_of(steps[index]) is some(action)
-    and if @worktable is some(table) { table.allows_after(@meanings_of(steps[..index]), action) }
+    and if @worktable is some(table) {
+      table.allows_after(@meanings_of(steps[..index]), action)
+    } else {
+      action is not :air_gap(_)
+    }
 }
 
 spec fn Handler.is_first_at_fault(self, steps: [Step], number: Int) -> Bool {
@@ -705,7 +745,7 @@ spec fn Handler.is_first_at_fault(self, steps: [Step], number: Int) -> Bool {
 }
 
 spec fn Handler.layout_allows(self, action: Action) -> Bool {
-  if @worktable is some(table) { table.allows(action) } else { true }
+  if @worktable is some(table) { table.allows(action) } else { action is not :air_gap(_) }
 }
 
 // The volumes are what `earlier` comes to after those actions.

@@ -15,7 +15,7 @@ pub data Refused {
 pub type Reason =
   | unknown_well(piece: Text, well: Text)  // The run has no such piece, or the piece no such well.
   | inside_labware(target: Position, site: Site)
-  | not_at_well(Site?)  // Liquid would have moved outside any well, but perhaps over a piece.
+  | not_at_well(Site?)  // The tip was outside any well, but perhaps over a piece.
   | above_well(Site)    // An aspiration's tip wasn't below the top.
   | overdraws(vessel: Vessel, site: Site, asked: Microliters, held: Volume)
   | overfills(vessel: Vessel, site: Site, asked: Microliters, room: Volume)

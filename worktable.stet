@@ -6,7 +6,11 @@ import ./layout { BadLayout, Layout, check_layout }
 import ./refusal { Reason, Site }
 
 // A step whose well, if it named one, has been looked up.
-pub type Action = move_to(Position) | aspirate(Microliters) | dispense(Microliters)
+pub type Action =
+  | move_to(Position)
+  | aspirate(Microliters)
+  | dispense(Microliters)
+  | air_gap(Microliters)
 
 // `piece` is an index in the layout's pieces.
 pub data Well { piece: Size, cell: Cell }
@@ -15,7 +19,8 @@ pub type Worktable {
   pub readonly layout: Frozen<Layout>,  // shared with the copy that a list is tried out on
   pub readonly deck: Deck,
   pub readonly tip: Position? = none,  // the latest move's target
-  pub readonly pipette: Volume,
+  pub readonly pipette: Volume,        // its liquid alone
+  pub readonly air: Volume = 0,
   wells: Map<Well, Volume>,  // A well that isn't here is empty.
 }
   claim @layout.is_sound(@deck.safe_z)
@@ -142,6 +147,7 @@ pub fn Worktable.check(self, action: Action) fails Reason {
     :move_to(target) => @check_move(target)
     :aspirate(volume) => @check_aspirate(volume)
     :dispense(volume) => @check_dispense(volume)
+    :air_gap(_) => @check_air_gap()
   }
 }
 
@@ -163,6 +169,11 @@ pub fn Worktable.record(edit self, action: Action) {
       well = @well_at_tip() else panic("the action has been checked")
       @wells[well] = @volume_of(well) + volume
       @pipette -= volume
+      @air = 0
+    }
+    :air_gap(volume) => {
+      @tip = @deck.lifted(@tip else panic("the action has been checked"))
+      @air += volume
     }
   }
 }
@@ -192,6 +203,11 @@ fn Worktable.check_dispense(self, volume: Microliters) fails Reason {
   room = @layout.pieces[well.piece].capacity - @volume_of(well)
   if volume > room { fail :overfills(:well, @site(well), volume, room) }
   if volume > @pipette { fail :overdraws(:pipette, @site(well), volume, @pipette) }
+}
+
+// The lift needs no check, since it goes straight up and ends above every top.
+fn Worktable.check_air_gap(self) fails Reason {
+  if @well_at_tip() is none { fail :not_at_well(@site_at_tip()) }
 }
 
 fn Worktable.site(self, well: Well) -> Site {
@@ -260,7 +276,7 @@ pub spec fn Worktable.allows_after(self, done: [Action], action: Action) -> Bool
   tip = @tip_after(done) else return false
   well = well_at(@layout.pieces, @deck, tip) else return false
   piece = @layout.pieces[well.piece]
-  (action is :dispense(_) or tip.z < piece.top)
+  (action is not :aspirate(_) or tip.z < piece.top)
     and 0 <= @held_after(done, well) - drawn_by(action) <= piece.capacity.units
     and 0 <= @pipette_after(done) + drawn_by(action) <= @layout.pipette_capacity.units
 }
@@ -276,7 +292,11 @@ pub spec fn Worktable.follows(self, start: Worktable, done: [Action]) -> Bool {
 
 spec fn Worktable.tip_after(self, done: [Action]) -> Position? {
   latest = done.last() else return @tip
-  if latest is :move_to(target) { target } else { @tip_after(done[..done.size - 1]) }
+  match latest {
+    :move_to(target) => target
+    :air_gap(_) => @deck.lifted(try @tip_after(done[..done.size - 1]))
+    :aspirate(_) | :dispense(_) => @tip_after(done[..done.size - 1])
+  }
 }
 
 spec fn Worktable.pipette_after(self, done: [Action]) -> Int {
@@ -293,7 +313,7 @@ spec fn Worktable.held_after(self, done: [Action], well: Well) -> Int {
 // The nanoliters that go from the well to the pipette.
 spec fn drawn_by(action: Action) -> Int {
   match action {
-    :move_to(_) => 0
+    :move_to(_) | :air_gap(_) => 0
     :aspirate(volume) => volume.units
     :dispense(volume) => -volume.units
   }

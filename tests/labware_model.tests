@@ -131,6 +131,7 @@ fn Model.apply(edit self, step: Step) fails Kind {
       @wells[index].held += volume
       @pipette -= volume
     }
+    :air_gap(_) => panic("these runs draw no air")
   }
 }
 
@@ -199,6 +200,7 @@ fn call(edit handler: Handler, step: Step) {
     :move_to_well_at(piece, well, height) => handler.move_to_well(piece, well, height)
     :aspirate(volume) => handler.aspirate(volume)
     :dispense(volume) => handler.dispense(volume)
+    :air_gap(volume) => handler.air_gap(volume)
   }
 }
 

@@ -61,7 +61,8 @@ fn expected_commands(deck: Deck, start: Position, steps: [Step]) -> List<(Int, C
     match step {
       :aspirate(volume) => commands.push((index, :aspirate(volume)))
       :dispense(volume) => commands.push((index, :dispense(volume)))
-      :move_to_well(_, _) | :move_to_well_at(_, _, _) => panic("these runs have no layout")
+      :move_to_well(_, _) | :move_to_well_at(_, _, _) | :air_gap(_) =>
+        panic("these runs have no layout")
       :move_to(target) => {
         if (target.x, target.y) != (tip.x, tip.y) {
           height: Millimeters = tip.z.clamp(deck.safe_z + deck.tolerance, deck.max.z)
@@ -91,6 +92,7 @@ fn call(edit handler: Handler, step: Step) {
     :move_to_well_at(piece, well, height) => handler.move_to_well(piece, well, height)
     :aspirate(volume) => handler.aspirate(volume)
     :dispense(volume) => handler.dispense(volume)
+    :air_gap(volume) => handler.air_gap(volume)
   }
 }
 

@@ -1,0 +1,172 @@
+// Tests that air is drawn above a well, pushed out by a dispense, and never taken for liquid.
+
+import ../deck { at, bench }
+import ../layout { Layout, trough_and_plate }
+import ../liquid_handler { Handler, NoMoveYet, Refused, Serial, Site, Step, Stopped }
+
+with liquid_handler
+
+fn start(layout: Layout = trough_and_plate) -> Handler {
+  liquid_handler.connect(bench, timeout: 200ms, layout: layout)
+}
+
+const in_trough = Site { piece: "trough", well: "A1" }
+
+// A test that calls this is run twice: with a list, and with single calls.
+fn short_script(edit handler: Handler) {
+  if each(true, false) {
+    handler.run([:move_to_well("trough", "A1"), :aspirate(100), :air_gap(10)])
+  } else {
+    handler.move_to_well("trough", "A1")
+    handler.aspirate(100)
+    handler.air_gap(10)
+  }
+}
+
+test "an air gap lifts the tip and draws air, as one step that changes no reading" {
+  var handler = start()
+  short_script(edit handler)
+  expect Serial.commands[..5]
+    == [:hello, :move_z(80.1), :move_xy(20, 40), :move_z(3), :aspirate(100)]
+  expect Serial.commands[5..] == [:move_z(80.1), :aspirate(10)]
+  expect handler.steps_done == 3 and handler.position() == at(20, 40, 80.1)
+  expect handler.well_volume("trough", "A1") == 1900 and handler.pipette_volume() == 100
+}
+
+test "the next dispense pushes the air out too, and the one after it doesn't" {
+  var handler = start()
+  short_script(edit handler)
+  handler.move_to_well("plate", "A1")
+  handler.dispense(60)
+  expect Serial.commands[7..]
+    == [:move_z(80.1), :move_xy(114.38, 61.24), :move_z(4.5), :dispense(70)]
+  expect handler.well_volume("plate", "A1") == 60 and handler.pipette_volume() == 40
+
+  handler.move_to_well("plate", "A2")
+  handler.dispense(40)
+  expect Serial.commands.last() == :dispense(40)
+  expect handler.well_volume("plate", "A2") == 40 and handler.pipette_volume() == 0
+}
+
+test "air gaps in a row add up, and a dispense of nothing pushes them out" {
+  var handler = start()
+  short_script(edit handler)
+  handler.air_gap(5)
+  handler.dispense(0)
+  expect Serial.commands[7..] == [:move_z(80.1), :aspirate(5), :dispense(15)]
+  expect handler.well_volume("trough", "A1") == 1900 and handler.pipette_volume() == 100
+
+  handler.dispense(100)
+  expect Serial.commands[10..] == [:dispense(100)]
+  expect handler.well_volume("trough", "A1") == 2000
+}
+
+test "a row is filled with an air gap before each crossing" {
+  var steps: List<Step> = [:move_to_well("trough", "A1"), :aspirate(600)]
+  for column in 1..=12 {
+    steps.append([:air_gap(5), :move_to_well("plate", "A{column}"), :dispense(50)])
+  }
+
+  var handler = start()
+  handler.run(steps)
+  expect handler.steps_done == 38
+  expect Serial.commands.filter(command => command is :dispense(_))
+    == List.filled(12, :dispense(55))
+  expect handler.well_volume("trough", "A1") == 1400 and handler.pipette_volume() == 0
+  for column in 1..=12 { expect handler.well_volume("plate", "A{column}") == 50 }
+}
+
+test "a tip that's already high keeps its height, and both commands are sent even for no air" {
+  var handler = start()
+  handler.move_to(at(20, 40, 100))
+  handler.air_gap(10)
+  handler.air_gap(0)
+  expect Serial.commands[4..] == [:move_z(100), :aspirate(10), :move_z(100), :aspirate(0)]
+  expect handler.well_volume("trough", "A1") == 2000 and handler.pipette_volume() == 0
+}
+
+test "the lift counts as the latest move, so liquid can't be drawn until the tip goes down" {
+  var handler = start()
+  expect handler.run([:move_to_well("trough", "A1"), :air_gap(10), :aspirate(1)]) fails Refused {
+    step: 3,
+    reason: :above_well(in_trough),
+  }
+
+  short_script(edit handler)
+  expect handler.aspirate(1) fails Refused { step: none, reason: :above_well(in_trough) }
+}
+
+test "an air gap can't be a run's first step, with a layout or without" {
+  var handler = if each(true, false) { start() } else { liquid_handler.connect(bench) }
+  expect handler.air_gap(10) fails NoMoveYet {}
+  expect handler.run([:air_gap(10), :move_to(at(20, 40, 3))]) fails NoMoveYet {}
+  expect Serial.commands == [:hello]
+}
+
+test "an air gap needs the tip at a well" {
+  var handler = start()
+  expect handler.run([:move_to(at(300, 200, 10)), :air_gap(10)]) fails Refused {
+    step: 2,
+    reason: :not_at_well(none),
+  }
+
+  expect Serial.commands == [:hello]
+
+  handler.move_to(at(118.88, 61.24, 30))
+  expect handler.air_gap(0) fails Refused {
+    step: none,
+    reason: :not_at_well(Site { piece: "plate", well: none }),
+  }
+}
+
+test "with no layout, the tip is never at a well" {
+  var handler = liquid_handler.connect(bench)
+  expect handler.run([:move_to(at(20, 40, 3)), :air_gap(10)]) fails Refused {
+    step: 2,
+    reason: :not_at_well(none),
+  }
+
+  expect Serial.commands == [:hello]
+
+  handler.move_to(at(20, 40, 3))
+  expect handler.air_gap(10) fails Refused { step: none, reason: :not_at_well(none) }
+  expect Serial.commands.size == 4 and handler.steps_done == 1
+}
+
+test "a refused step or list neither draws air nor pushes it out" {
+  var handler = start()
+  short_script(edit handler)
+  expect handler.dispense(100.001) fails Refused {
+    step: none,
+    reason: :overdraws(:pipette, in_trough, 100.001, 100),
+  }
+
+  expect handler.run([:dispense(0), :air_gap(7), :dispense(101)]) fails Refused { step: 3, .. }
+  handler.dispense(100)
+  expect Serial.commands[7..] == [:dispense(110)]
+}
+
+test "a stop during the lift draws no air, and leaves every volume known" {
+  var handler = start()
+  Serial.drop_acknowledgement(after: 4)
+  expect short_script(edit handler) fails Stopped { command: :move_z(80.1), .. }
+  expect handler.air_gap(10) fails Stopped { command: :move_z(80.1), .. }
+  expect handler.steps_done == 2 and Serial.commands[5..] == [:move_z(80.1)]
+  expect handler.well_volume("trough", "A1") == 1900 and handler.pipette_volume() == 100
+}
+
+test "a stop while the air is drawn leaves the well and the pipette unknown" {
+  var handler = start()
+  Serial.drop_acknowledgement(after: 5)
+  expect short_script(edit handler) fails Stopped { command: :aspirate(10), .. }
+  expect handler.steps_done == 2
+  expect handler.well_volume("trough", "A1") is none and handler.pipette_volume() is none
+  expect handler.well_volume("plate", "A1") == 0
+}
+
+test "air that the handler rejects leaves every volume known" {
+  var handler = start()
+  Serial.capacity = 100
+  expect short_script(edit handler) fails Stopped { cause: :rejected(:pipette_full), .. }
+  expect handler.well_volume("trough", "A1") == 1900 and handler.pipette_volume() == 100
+}
