@@ -19,6 +19,7 @@ pub type Reason =
   | above_well(Site)    // An aspiration's tip wasn't below the top.
   | overdraws(vessel: Vessel, site: Site, asked: Microliters, held: Volume)
   | overfills(vessel: Vessel, site: Site, asked: Microliters, room: Volume)
+  | beyond_one_command(site: Site, asked: Microliters, air: Volume)  // No frame holds their sum.
 
 pub type Vessel = well | pipette
 
@@ -44,6 +45,8 @@ pub Refused is Shown {
         "at {site}, it takes {asked} µL from the {vessel.name}, which holds {held} µL"
       :overfills(vessel, site, asked, room) =>
         "at {site}, it puts {asked} µL into the {vessel.name}, which has room for {room} µL"
+      :beyond_one_command(site, asked, air) =>
+        "at {site}, {asked} µL and {air} µL of air are more than one command can dispense"
     }
 
     if @step is some(number) {

@@ -29,6 +29,10 @@ test "a refusal of liquid says where the tip is, and what's lacking" {
       :overfills(:well, b3, 50, 20),
       "at well B3 of plate, it puts 50.000 µL into the well, which has room for 20.000 µL",
     ),
+    (
+      :beyond_one_command(b3, 2_000_000, 200_000),
+      "at well B3 of plate, 2000000.000 µL and 200000.000 µL of air are more than one command can dispense",
+    ),
   )
   expect sentence(reason) == "The call was refused, because {why}."
 }

@@ -26,7 +26,7 @@ pub type Worktable {
   claim @layout.is_sound(@deck.safe_z)
 
   // Nothing is ever above its capacity. A Volume can't be below empty.
-  claim @pipette <= @layout.pipette_capacity
+  claim @pipette + @air <= @layout.pipette_capacity
   claim every well, held in @wells {
     well.piece < @layout.pieces.size and held <= @layout.pieces[well.piece].capacity
   }
@@ -147,7 +147,7 @@ pub fn Worktable.check(self, action: Action) fails Reason {
     :move_to(target) => @check_move(target)
     :aspirate(volume) => @check_aspirate(volume)
     :dispense(volume) => @check_dispense(volume)
-    :air_gap(_) => @check_air_gap()
+    :air_gap(volume) => @check_air_gap(volume)
   }
 }
 
@@ -193,7 +193,7 @@ fn Worktable.check_aspirate(self, volume: Microliters) fails Reason {
   if @tip is some(tip) and tip.z >= top { fail :above_well(@site(well)) }
 
   held = @volume_of(well)
-  room = @layout.pipette_capacity - @pipette
+  room = @room_in_pipette()
   if volume > held { fail :overdraws(:well, @site(well), volume, held) }
   if volume > room { fail :overfills(:pipette, @site(well), volume, room) }
 }
@@ -203,12 +203,18 @@ fn Worktable.check_dispense(self, volume: Microliters) fails Reason {
   room = @layout.pieces[well.piece].capacity - @volume_of(well)
   if volume > room { fail :overfills(:well, @site(well), volume, room) }
   if volume > @pipette { fail :overdraws(:pipette, @site(well), volume, @pipette) }
+  if Microliters.of(volume + @air) is none { fail :beyond_one_command(@site(well), volume, @air) }
 }
 
 // The lift needs no check, since it goes straight up and ends above every top.
-fn Worktable.check_air_gap(self) fails Reason {
-  if @well_at_tip() is none { fail :not_at_well(@site_at_tip()) }
+fn Worktable.check_air_gap(self, volume: Microliters) fails Reason {
+  well = @well_at_tip() else fail :not_at_well(@site_at_tip())
+  room = @room_in_pipette()
+  if volume > room { fail :overfills(:pipette, @site(well), volume, room) }
 }
+
+// Air isn't liquid, but the plunger has to travel as far for it.
+fn Worktable.room_in_pipette(self) -> Volume { @layout.pipette_capacity - @pipette - @air }
 
 fn Worktable.site(self, well: Well) -> Site {
   proved require well.piece < @layout.pieces.size

@@ -1,8 +1,10 @@
 // Tests that air is drawn above a well, pushed out by a dispense, and never taken for liquid.
 
 import ../deck { at, bench }
+import ../labware { Piece, trough }
 import ../layout { Layout, trough_and_plate }
 import ../liquid_handler { Handler, NoMoveYet, Refused, Serial, Site, Step, Stopped }
+import ../refusal { Reason }
 
 with liquid_handler
 
@@ -169,4 +171,47 @@ test "air that the handler rejects leaves every volume known" {
   Serial.capacity = 100
   expect short_script(edit handler) fails Stopped { cause: :rejected(:pipette_full), .. }
   expect handler.well_volume("trough", "A1") == 1900 and handler.pipette_volume() == 100
+}
+
+test "air takes up room in the pipette" {
+  var handler = start()
+  short_script(edit handler)
+  handler.move_to_well("trough", "A1")
+  reason = Reason.overfills(:pipette, in_trough, 890.001, 890)
+  expect handler.air_gap(890.001) fails Refused { step: none, reason: reason }
+  expect handler.aspirate(890.001) fails Refused { step: none, reason: reason }
+  expect handler.run([:air_gap(890), :air_gap(0.001)]) fails Refused {
+    step: 2,
+    reason: :overfills(:pipette, in_trough, 0.001, 0),
+  }
+
+  handler.run([each(Step.air_gap(890), Step.aspirate(890))])
+  expect Serial.held == 1000
+}
+
+test "air takes up no room in a well" {
+  var handler = start()
+  handler.run([:move_to_well("trough", "A1"), :aspirate(300), :air_gap(400)])
+  handler.run([:move_to_well("plate", "A1"), :dispense(300)])
+  expect Serial.commands.last() == :dispense(700) and handler.well_volume("plate", "A1") == 300
+}
+
+test "a dispense is refused if it and its air don't fit in one frame" {
+  tank = Piece { ..trough, capacity: 5_000_000 }
+  var handler = start(Layout {
+    pipette_capacity: 5_000_000,
+    pipette_starting_volume: 3_000_000,
+    pieces: [tank],
+  })
+
+  handler.run([:move_to_well("trough", "A1"), :air_gap(10)])
+  expect handler.dispense(2_147_473.648) fails Refused {
+    step: none,
+    reason: :beyond_one_command(in_trough, 2_147_473.648, 10),
+  }
+
+  expect handler.run([:air_gap(2_000_000 - 10), :dispense(200_000)]) fails Refused { step: 2, .. }
+
+  // The simulated pipette doesn't have that much, but the command is sent.
+  expect handler.dispense(2_147_473.647) fails Stopped { command: :dispense(2_147_483.647), .. }
 }

@@ -88,6 +88,7 @@ fn kind_of(reason: Reason) -> Kind {
     :above_well(_) => :above
     :overdraws(vessel, _, _, held) => :overdraws(vessel, held)
     :overfills(vessel, _, _, room) => :overfills(vessel, room)
+    :beyond_one_command(_, _, _) => panic("these volumes are tiny")
   }
 }
 
