@@ -530,7 +530,9 @@ fn check_without_layout(action: Action) fails Reason {
 }
 
 // Returns what the handler has to dispense for that much liquid to come out.
-fn Handler.with_air(self, liquid: Microliters) -> Microliters { liquid + (@worktable?.air else 0) }
+fn Handler.with_air(self, liquid: Microliters) -> Microliters {
+  liquid + (@worktable?.air_with(liquid) else 0)
+}
 
 fn Handler.perform(edit self, step: Action) fails Stopped {
   proved require is_allowed(@deck, step)

@@ -1,5 +1,6 @@
 // What a run knows about its labware and its liquid, and which steps that allows.
 
+import ./air { Air }
 import ./deck { Deck, Microliters, Position, Volume }
 import ./labware { Cell, Piece, openings_are_apart }
 import ./layout { BadLayout, Layout, check_layout }
@@ -20,13 +21,13 @@ pub type Worktable {
   pub readonly deck: Deck,
   pub readonly tip: Position? = none,  // the latest move's target
   pub readonly pipette: Volume,        // its liquid alone
-  pub readonly air: Volume = 0,
+  air: Air = Air.new(),
   wells: Map<Well, Volume>,  // A well that isn't here is empty.
 }
   claim @layout.is_sound(@deck.safe_z)
 
   // Nothing is ever above its capacity. A Volume can't be below empty.
-  claim @pipette + @air <= @layout.pipette_capacity
+  claim @pipette + @air.total() <= @layout.pipette_capacity
   claim every well, held in @wells {
     well.piece < @layout.pieces.size and held <= @layout.pieces[well.piece].capacity
   }
@@ -122,6 +123,14 @@ pub fn Worktable.bottom_of(self, piece: Str, well: Str) -> Position? {
 
 pub fn Worktable.volume_of(self, well: Well) -> Volume { @wells.get(well) else 0 }
 
+// Returns the air that a dispense of that much liquid pushes out. That's all of it, unless liquid
+// was drawn after an air gap.
+pub fn Worktable.air_with(self, liquid: Microliters) -> Volume {
+  proved require liquid <= @pipette
+
+  @air.ahead_of(@pipette - liquid)
+}
+
 pub fn Worktable.well_at_tip(self) -> Well? { well_at(@layout.pieces, @deck, @tip) }
 
 // Returns the well that the tip is at, at any height.
@@ -169,11 +178,11 @@ pub fn Worktable.record(edit self, action: Action) {
       well = @well_at_tip() else panic("the action has been checked")
       @wells[well] = @volume_of(well) + volume
       @pipette -= volume
-      @air = 0
+      @air.push_out(@pipette)
     }
     :air_gap(volume) => {
       @tip = @deck.lifted(@tip else panic("the action has been checked"))
-      @air += volume
+      @air.draw(@pipette, volume)
     }
   }
 }
@@ -203,7 +212,9 @@ fn Worktable.check_dispense(self, volume: Microliters) fails Reason {
   room = @layout.pieces[well.piece].capacity - @volume_of(well)
   if volume > room { fail :overfills(:well, @site(well), volume, room) }
   if volume > @pipette { fail :overdraws(:pipette, @site(well), volume, @pipette) }
-  if Microliters.of(volume + @air) is none { fail :beyond_one_command(@site(well), volume, @air) }
+
+  air = @air_with(volume)
+  if Microliters.of(volume + air) is none { fail :beyond_one_command(@site(well), volume, air) }
 }
 
 // The lift needs no check, since it goes straight up and ends above every top.
@@ -214,7 +225,7 @@ fn Worktable.check_air_gap(self, volume: Microliters) fails Reason {
 }
 
 // Air isn't liquid, but the plunger has to travel as far for it.
-fn Worktable.room_in_pipette(self) -> Volume { @layout.pipette_capacity - @pipette - @air }
+fn Worktable.room_in_pipette(self) -> Volume { @layout.pipette_capacity - @pipette - @air.total() }
 
 fn Worktable.site(self, well: Well) -> Site {
   proved require well.piece < @layout.pieces.size

@@ -1,6 +1,6 @@
 // Tests that air is drawn above a well, pushed out by a dispense, and never taken for liquid.
 
-import ../deck { at, bench }
+import ../deck { Microliters, at, bench }
 import ../labware { Piece, trough }
 import ../layout { Layout, trough_and_plate }
 import ../liquid_handler { Handler, NoMoveYet, Refused, Serial, Site, Step, Stopped }
@@ -214,4 +214,24 @@ test "a dispense is refused if it and its air don't fit in one frame" {
 
   // The simulated pipette doesn't have that much, but the command is sent.
   expect handler.dispense(2_147_473.647) fails Stopped { command: :dispense(2_147_483.647), .. }
+}
+
+test "air that's behind liquid comes out only once a dispense reaches it" {
+  (asked, sent, rest): (Microliters, Microliters, Microliters) =
+    each((0, 0, 160), (49.999, 49.999, 110.001), (50, 60, 100), (70, 80, 80), (150, 160, 0))
+  var handler = start()
+  short_script(edit handler)
+  handler.run([:move_to_well("trough", "A1"), :aspirate(50), :move_to_well("plate", "A1")])
+  handler.dispense(asked)
+  expect Serial.commands.last() == :dispense(sent) and handler.well_volume("plate", "A1") == asked
+
+  handler.dispense(150 - asked)
+  expect Serial.commands.last() == :dispense(rest) and Serial.held == 0
+}
+
+test "air that was drawn before any liquid follows the last of it" {
+  var handler = start()
+  handler.run([:move_to_well("trough", "A1"), :air_gap(20), :move_to_well("trough", "A1")])
+  handler.run([:aspirate(100), :air_gap(5), :dispense(60), :dispense(40)])
+  expect Serial.commands.last_items(2) == [:dispense(65), :dispense(60)]
 }
