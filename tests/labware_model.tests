@@ -5,7 +5,7 @@ import random
 import ../deck { Deck, Microliters, Millimeters, Position, Volume, at }
 import ../labware { Opening, Piece, Point }
 import ../layout { Layout }
-import ../liquid_handler { Handler, Refused, Serial, Step }
+import ../liquid_handler { Handler, Refused, Serial, Step, Transfer }
 import ../refusal { Reason, Vessel }
 
 with liquid_handler
@@ -15,11 +15,14 @@ fn quarters(length: Millimeters) -> Int { 4 * length.units }
 
 data ModelWell { piece: Piece, name: Text, x: Int, y: Int, held: Volume }
 
+type Nanoliter = liquid | air
+
 data Model {
   layout: Layout,
   tolerance: Int,
+  travel_z: Millimeters,
   wells: List<ModelWell>,
-  pipette: Volume,
+  contents: List<Nanoliter>,  // of the pipette, with its mouth at the end
   tip: Position = at(0, 0, 0),
 }
 
@@ -40,9 +43,18 @@ fn Model.new(layout: Layout, deck: Deck) -> Model {
   Model {
     layout,
     tolerance: quarters(deck.tolerance),
+    travel_z: deck.safe_z + deck.tolerance,
     wells,
-    pipette: layout.pipette_starting_volume,
+    contents: List.filled(layout.pipette_starting_volume.units, :liquid),
   }
+}
+
+fn Model.pipette(self) -> Volume { Volume.units(@contents.count(each => each == :liquid)) }
+
+fn Model.room(self) -> Volume { @layout.pipette_capacity - Volume.units(@contents.size) }
+
+fn Model.draw(edit self, volume: Microliters, what: Nanoliter) {
+  for _ in 0..volume.units { @contents.push(what) }
 }
 
 fn ModelWell.surrounds(self, x: Int, y: Int, margin: Int) -> Bool {
@@ -117,22 +129,46 @@ fn Model.apply(edit self, step: Step) fails Kind {
       ModelWell { piece, held, .. } = @wells[index]
       if @tip.z >= piece.top { fail :above }
       if held - volume < 0 { fail :overdraws(:well, held) }
-      if @pipette + volume > @layout.pipette_capacity {
-        fail :overfills(:pipette, @layout.pipette_capacity - @pipette)
-      }
-
+      if volume > @room() { fail :overfills(:pipette, @room()) }
       @wells[index].held -= volume
-      @pipette += volume
+      @draw(volume, :liquid)
     }
     :dispense(volume) => {
       index = @well_at_tip() else fail :no_well
       ModelWell { piece, held, .. } = @wells[index]
       if held + volume > piece.capacity { fail :overfills(:well, piece.capacity - held) }
-      if @pipette - volume < 0 { fail :overdraws(:pipette, @pipette) }
+      if @pipette() - volume < 0 { fail :overdraws(:pipette, @pipette()) }
       @wells[index].held += volume
-      @pipette -= volume
+      left = @pipette() - volume
+      while @pipette() > left or @contents.last() == :air { _ = @contents.pop() }
     }
-    :air_gap(_) => panic("these runs draw no air")
+    :air_gap(volume) => {
+      if @well_at_tip() is none { fail :no_well }
+      if volume > @room() { fail :overfills(:pipette, @room()) }
+      @tip.z = max(@tip.z, @travel_z)
+      @draw(volume, :air)
+    }
+  }
+}
+
+// Does what a real tip would, going only by where the plunger moved and how far. It knows nothing
+// of steps: it draws air if it's above the labware, and gives out whatever is nearest its mouth.
+fn Model.replay(edit self, transfer: Transfer) {
+  match transfer {
+    :aspirated(volume, position) => {
+      @tip = position
+      index = @well_at_tip() else panic("the plunger moves only at a well")
+      is_dipped = position.z < @wells[index].piece.top
+      if is_dipped { @wells[index].held -= volume }
+      @draw(volume, if is_dipped { :liquid } else { :air })
+    }
+    :dispensed(volume, position) => {
+      @tip = position
+      index = @well_at_tip() else panic("the plunger moves only at a well")
+      for _ in 0..volume.units {
+        if @contents.pop() == :liquid { @wells[index].held += 0.001 }
+      }
+    }
   }
 }
 
@@ -179,7 +215,7 @@ fn small_piece(edit rng: random.Rng, name: Str, min: Point) -> Piece {
 
 fn any_step(edit rng: random.Rng) -> Step {
   (piece, well) = (["left", "right"][rng.below(2)], ["A1", "A1", "A2", "B1", "B3"][rng.below(5)])
-  match rng.below(12) {
+  match rng.below(14) {
     0 => :move_to_well(piece, well)
     1..=3 => :move_to_well_at(piece, well, micrometers(edit rng, 0, 7))
     4..=5 => :move_to(
@@ -190,6 +226,7 @@ fn any_step(edit rng: random.Rng) -> Step {
       )
     )
     6..=8 => :aspirate(nanoliters(edit rng, 3))
+    9..=10 => :air_gap(nanoliters(edit rng, 2))
     else => :dispense(nanoliters(edit rng, 3))
   }
 }
@@ -241,14 +278,15 @@ test "a run refuses and counts as the model does, and loses no liquid" (seed: u6
   filler.run([:move_to(at(0, 0, 1)), :aspirate(layout.pipette_starting_volume)])
 
   var model = Model.new(layout, deck), handler = liquid_handler.connect(deck, layout: layout)
-  total = model.pipette + model.wells.sum(well => well.held)
+  var real = Model.new(layout, deck)
+  total = model.pipette() + model.wells.sum(well => well.held)
   handler.move_to(at(0, 0, 1))
   model.move(at(0, 0, 1))
 
   for _ in 0..60 {
     steps = List.filled_by(1 + rng.below(3), _ => any_step(edit rng))
     is_list = steps.size > 1 or rng.below(2) == 0
-    sent = Serial.commands.size
+    (sent, transferred) = (Serial.commands.size, Serial.transfers.size)
     var refusal: (Int, Kind)? = none
     {
       if is_list { handler.run(steps) } else { call(edit handler, steps[0]) }
@@ -258,8 +296,12 @@ test "a run refuses and counts as the model does, and loses no liquid" (seed: u6
     }
 
     expect refusal == model.try_all(steps)
-    expect Serial.position() == model.tip and handler.pipette_volume() == model.pipette
-    var counted = Volume(Serial.held)
+    expect Serial.position() == model.tip and handler.pipette_volume() == model.pipette()
+    for transfer in Serial.transfers[transferred..] { real.replay(transfer) }
+    expect real.wells == model.wells and real.contents == model.contents
+    expect Serial.held.units == real.contents.size
+
+    var counted = real.pipette()
     for well in model.wells {
       held = handler.well_volume(well.piece.name, well.name) else panic("the run hasn't stopped")
       expect held == well.held and held <= well.piece.capacity
