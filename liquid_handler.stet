@@ -16,7 +16,7 @@ import ./link { Link, is_idle }
 import ./protocol { Command }
 import ./refusal { Reason }
 import ./report
-import ./worktable { Action, Worktable, follows_on, judges_alike }
+import ./worktable { Action, Well, Worktable, follows_on, judges_alike }
 
 pub type Millimeters = deck.Millimeters
 pub type Microliters = deck.Microliters
@@ -100,6 +100,7 @@ pub unique type Handler {
   claim (@arm is none) == (@stop is not none)
   claim if @arm is some(arm) { arm.deck == @deck }
   claim @steps_done >= 0
+  claim if @destination() is some(target) { @deck.allows(target) }
   claim if @worktable is some(table) {
     table.deck == @deck and (@stop is not none or table.tip == @destination())
   }
@@ -139,7 +140,7 @@ pub unique type Handler {
       }
   }
 
-  // Liquid moves only at the run's destination, and only a move sets that.
+  // Liquid moves only at the run's destination, and only a move or an air gap's lift sets that.
   claim every pub method {
     before Link.transmit(_, command) { may_transfer(old @deck, (old self).destination(), command) }
   }
@@ -177,6 +178,7 @@ pub fn connect(deck: Deck, timeout: Duration = 30s, layout: Layout? = none) -> H
   claim (fails BadLayout) == (layout is some(given) and not given.is_sound(deck.safe_z))
   claim if fails BadLayout(_) { Serial.write never called }
   claim if succeeds { identical(result.layout(), layout) }
+  claim if succeeds and result.worktable is some(table) { table.has_no_air() }
   claim if fails Stopped(report) { Arm.connect failed report }
   claim if succeeds {
     result.deck == deck and result.steps_done == 0 and result.stop is none
@@ -313,7 +315,7 @@ pub fn Handler.dispense(edit self, volume: Microliters) fails NoMoveYet | Refuse
     uses Serial, Clock, tasks {
   claim (fails NoMoveYet) == (old @stop is none and old @steps_done == 0)
   claim if fails NoMoveYet { Serial.write never called }
-  claim before Link.transmit(_, command) { command == :dispense((old self).with_air(volume)) }
+  claim before Link.transmit(_, command) { command == (old self).dispense_of(volume) }
   claim Serial.write.calls.size <= 1
   claim if succeeds { Serial.write called }
   claim @steps_done == old @steps_done + if succeeds { 1 } else { 0 }
@@ -331,6 +333,33 @@ pub fn Handler.dispense(edit self, volume: Microliters) fails NoMoveYet | Refuse
 // Lifts the tip from a well to the travel height, and draws air there so that it doesn't drip.
 pub fn Handler.air_gap(edit self, volume: Microliters) fails NoMoveYet | Refused | Stopped
     uses Serial, Clock, tasks {
+  claim (fails NoMoveYet) == (old @stop is none and old @steps_done == 0)
+  claim if fails NoMoveYet { Serial.write never called }
+  claim before Link.transmit(_, command) {
+    command == (old self).commands_for(:air_gap(volume)).get(Link.transmit.calls.size)
+  }
+
+  claim if succeeds { Link.transmit.calls.size == 2 }
+  claim @steps_done == old @steps_done + if succeeds { 1 } else { 0 }
+  claim (fails Refused)
+    == (old @stop is none
+      and old @steps_done > 0
+      and not (old self).layout_allows(:air_gap(volume)))
+  claim @has_counted(old @worktable, if succeeds { [:air_gap(volume)] } else { [] })
+
+  // Air is never counted as liquid.
+  claim if old @worktable is some(start) and @worktable is some(now) {
+    now.pipette == start.pipette
+      and every well: Well { now.volume_of(well) == start.volume_of(well) }
+  }
+
+  // Nor is liquid drawn in its place: the tip is acknowledged above every top.
+  claim before Link.transmit(_, command) {
+    if command is :aspirate(_) {
+      last Link.await_acknowledgement returned actual and actual.z >= old @deck.safe_z
+    }
+  }
+
   @check_has_moved()
   @check_layout_allows(:air_gap(volume))
   @perform(:air_gap(volume))
@@ -531,6 +560,10 @@ fn check_without_layout(action: Action) fails Reason {
 
 // Returns what the handler has to dispense for that much liquid to come out.
 fn Handler.with_air(self, liquid: Microliters) -> Microliters {
+  proved require @layout_allows(:dispense(liquid))
+
+  claim Command.dispense(result) == @dispense_of(liquid)
+
   liquid + (@worktable?.air_with(liquid) else 0)
 }
 
@@ -562,8 +595,14 @@ fn Handler.perform(edit self, step: Action) fails Stopped {
     match step {
       :move_to(target) => command is :move_z(_) or command == :move_xy(target.x, target.y)
       :aspirate(volume) => command == :aspirate(volume)
-      :dispense(volume) => command == :dispense((old self).with_air(volume))
+      :dispense(volume) => command == (old self).dispense_of(volume)
       :air_gap(volume) => command is :move_z(_) or command == :aspirate(volume)
+    }
+  }
+
+  claim before Link.transmit(_, command) {
+    if step is :air_gap(_) and command is :aspirate(_) {
+      last Link.await_acknowledgement returned actual and actual.z >= old @deck.safe_z
     }
   }
 
@@ -618,6 +657,7 @@ fn Handler.perform(edit self, step: Action) fails Stopped {
 
 fn carry_out(take arm: Arm, step: Action) -> Arm fails Stopped {
   proved require is_allowed(arm.deck, step)
+  proved require step is :move_to(_) or arm.deck.allows(arm.target)
 
   match step {
     :move_to(target) => travel(arm, target)
@@ -657,9 +697,16 @@ spec fn Handler.commands_for(self, step: Action) -> [Command] {
     :move_to(to) if to.x == from.x and to.y == from.y => [:move_z(to.z)]
     :move_to(to) => [:move_z(@deck.travel_height(from.z)), :move_xy(to.x, to.y), :move_z(to.z)]
     :aspirate(volume) => [:aspirate(volume)]
-    :dispense(volume) => [:dispense(@with_air(volume))]
+    :dispense(volume) => if @dispense_of(volume) is some(command) { [command] } else { [] }
     :air_gap(volume) => [:move_z(@deck.travel_height(from.z)), :aspirate(volume)]
   }
+}
+
+// The command for that much liquid and the air that it pushes out, if a frame can hold them.
+spec fn Handler.dispense_of(self, liquid: Microliters) -> Command? {
+  table = @worktable else return :dispense(liquid)
+  nanoliters = liquid.units + table.air_pushed_after([], liquid)
+  if 0 <= nanoliters <= 2_147_483_647 { :dispense(Microliters.units(nanoliters)) } else { none }
 }
 
 // What proved.stet claims of a whole run, for the commands of one call. It keeps that proof quick.

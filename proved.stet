@@ -13,6 +13,7 @@ pub type Call =
   | move_to_well(Text, Text, Millimeters)
   | aspirate(Microliters)
   | dispense(Microliters)
+  | air_gap(Microliters)
   | run(List<Step>)
 
 // Stands for any script, even one that ignores its failures and carries on. The line may answer
@@ -45,6 +46,7 @@ pub fn any_script(deck: Deck, timeout: Duration, layout: Layout?, calls: [Call])
   }
 
   // Liquid moves only where the script's latest move asked for, and only once that has succeeded.
+  // An air gap's lift counts as a move.
   claim before Link.transmit(_, command) {
     if command is :aspirate(_) | :dispense(_) { is_at_destination(deck) }
   }
@@ -77,6 +79,7 @@ pub fn any_script(deck: Deck, timeout: Duration, layout: Layout?, calls: [Call])
       :move_to_well(piece, well, height) => handler.move_to_well(piece, well, height) catch _ {}
       :aspirate(volume) => handler.aspirate(volume) catch _ {}
       :dispense(volume) => handler.dispense(volume) catch _ {}
+      :air_gap(volume) => handler.air_gap(volume) catch _ {}
       :run(steps) => handler.run(steps) catch _ {}
     }
   }

@@ -25,6 +25,7 @@ pub type Worktable {
   wells: Map<Well, Volume>,  // A well that isn't here is empty.
 }
   claim @layout.is_sound(@deck.safe_z)
+  claim @air.is_within(@pipette)
 
   // Nothing is ever above its capacity. A Volume can't be below empty.
   claim @pipette + @air.total() <= @layout.pipette_capacity
@@ -39,6 +40,7 @@ pub fn Worktable.new(layout: Layout, deck: Deck) -> Worktable fails BadLayout {
       and result.deck == deck
       and result.tip is none
       and result.pipette == layout.pipette_starting_volume
+      and result.has_no_air()
   }
 
   // A well starts with what it's given, or else with nothing.
@@ -127,6 +129,8 @@ pub fn Worktable.volume_of(self, well: Well) -> Volume { @wells.get(well) else 0
 // was drawn after an air gap.
 pub fn Worktable.air_with(self, liquid: Microliters) -> Volume {
   proved require liquid <= @pipette
+
+  claim result.units == @air_pushed_after([], liquid)
 
   @air.ahead_of(@pipette - liquid)
 }
@@ -293,9 +297,15 @@ pub spec fn Worktable.allows_after(self, done: [Action], action: Action) -> Bool
   tip = @tip_after(done) else return false
   well = well_at(@layout.pieces, @deck, tip) else return false
   piece = @layout.pieces[well.piece]
+  liquid = @pipette_after(done) + drawn_by(action)
+  air = @all_air_after(done) + if action is :air_gap(volume) { volume.units } else { 0 }
   (action is not :aspirate(_) or tip.z < piece.top)
     and 0 <= @held_after(done, well) - drawn_by(action) <= piece.capacity.units
-    and 0 <= @pipette_after(done) + drawn_by(action) <= @layout.pipette_capacity.units
+    and 0 <= liquid
+    and liquid + air <= @layout.pipette_capacity.units
+    and if action is :dispense(volume) {
+      volume.units + @air_pushed_after(done, volume) <= 2_147_483_647
+    }
 }
 
 // This is what `start` comes to after those actions.
@@ -305,6 +315,8 @@ pub spec fn Worktable.follows(self, start: Worktable, done: [Action]) -> Bool {
     and @tip == start.tip_after(done)
     and @pipette.units == start.pipette_after(done)
     and every well: Well { @volume_of(well).units == start.held_after(done, well) }
+    and @air.total().units == start.all_air_after(done)
+    and every level: Int { @air.behind(level) == start.air_after(done, level) }
 }
 
 spec fn Worktable.tip_after(self, done: [Action]) -> Position? {
@@ -327,7 +339,37 @@ spec fn Worktable.held_after(self, done: [Action], well: Well) -> Int {
   @held_after(earlier, well) - if is_here { drawn_by(latest) } else { 0 }
 }
 
-// The nanoliters that go from the well to the pipette.
+// The nanoliters of air that are still in the pipette, with less than `level` of liquid between
+// them and the plunger. A gap is gone once the liquid has been dispensed down to it.
+spec fn Worktable.air_after(self, done: [Action], level: Int) -> Int {
+  latest = done.last() else return @air.behind(level)
+  earlier = done[..done.size - 1]
+  match latest {
+    :air_gap(volume) => @air_after(earlier, level)
+      + if @pipette_after(earlier) < level { volume.units } else { 0 }
+    :dispense(_) => @air_after(earlier, min(level, @pipette_after(done)))
+    :move_to(_) | :aspirate(_) => @air_after(earlier, level)
+  }
+}
+
+spec fn Worktable.all_air_after(self, done: [Action]) -> Int {
+  latest = done.last() else return @air.total().units
+  earlier = done[..done.size - 1]
+  match latest {
+    :air_gap(volume) => @all_air_after(earlier) + volume.units
+    :dispense(_) => @air_after(earlier, @pipette_after(done))
+    :move_to(_) | :aspirate(_) => @all_air_after(earlier)
+  }
+}
+
+// The nanoliters of air that a dispense would then push out.
+pub spec fn Worktable.air_pushed_after(self, done: [Action], liquid: Microliters) -> Int {
+  @all_air_after(done) - @air_after(done, @pipette_after(done) - liquid.units)
+}
+
+pub spec fn Worktable.has_no_air(self) -> Bool { @air.total() == 0 }
+
+// The nanoliters of liquid that go from the well to the pipette.
 spec fn drawn_by(action: Action) -> Int {
   match action {
     :move_to(_) | :air_gap(_) => 0
@@ -350,4 +392,24 @@ pub proof fn follows_on(
 ) {
   require now.follows(start, done), next.follows(now, [action])
   claim next.follows(start, done + [action])
+}
+
+// Only an air gap brings air in, so without one a dispense has nothing added to it.
+pub proof fn no_gap_no_air(start: Worktable, done: [Action], now: Worktable, liquid: Microliters) {
+  require start.has_no_air(), now.follows(start, done)
+  require every action in done { action is not :air_gap(_) }
+  claim now.has_no_air() and now.air_pushed_after([], liquid) == 0
+
+  stays_airless(start, done, 0)
+}
+
+proof fn stays_airless(start: Worktable, done: [Action], level: Int) {
+  require start.has_no_air(), every action in done { action is not :air_gap(_) }
+  claim start.all_air_after(done) == 0 and start.air_after(done, level) == 0
+
+  if done.size > 0 {
+    earlier = done[..done.size - 1]
+    stays_airless(start, earlier, level)
+    stays_airless(start, earlier, start.pipette_after(done))
+  }
 }
