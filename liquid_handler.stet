@@ -428,6 +428,7 @@ pub fn Handler.run(edit self, steps: [Step]) fails OutsideDeck | NoMoveYet | Ref
     invariant Handler.perform.calls.size == index and @steps_done == old @steps_done + index
     invariant is_at_rest() and @deck == old @deck
     invariant is_latest_destination(@destination(), (old self).destination())
+    invariant @position() is some(position) and is_latest_acknowledged(position, old @position())
     invariant if index > 0 {
       @destination() is some(target) and is_acknowledged_at(@deck, target)
     }
