@@ -433,7 +433,6 @@ pub fn Handler.run(edit self, steps: [Step]) fails OutsideDeck | NoMoveYet | Ref
       @destination() is some(target) and is_acknowledged_at(@deck, target)
     }
 
-    prove action is :move_to(_) or @steps_done > 0
     prove if action is not :move_to(_) {
       may_transfer(old @deck, (old self).destination(), :aspirate(0))
     }
