@@ -59,14 +59,15 @@ fn transfer() {
 | `handler.move_to(target)` | Goes up, across and down, or only up or down if X and Y stay the same. |
 | `handler.move_to_well(piece, well, height: 1)` | Moves in the same way to the center of a well, such as B3 or B03, at a height above its floor. |
 | `handler.aspirate(volume)`, `handler.dispense(volume)` | Moves liquid where the latest move left the tip. A run has to move first. |
-| `handler.run(steps)` | Checks a whole list of `:move_to(target)`, `:move_to_well(piece, well)`, `:move_to_well_at(piece, well, height)`, `:aspirate(volume)` and `:dispense(volume)` steps, each against what the earlier ones would leave, and only then takes them. |
+| `handler.air_gap(volume)` | Lifts the tip from a well to the height at which it would travel, and draws air there. It needs a layout. See [Air gaps](#air-gaps). |
+| `handler.run(steps)` | Checks a whole list of `:move_to(target)`, `:move_to_well(piece, well)`, `:move_to_well_at(piece, well, height)`, `:aspirate(volume)`, `:dispense(volume)` and `:air_gap(volume)` steps, each against what the earlier ones would leave, and only then takes them. |
 | `handler.position()`, `.steps_done`, `.stop` | The last acknowledged position, the number of confirmed steps, and the report if the run has stopped. |
-| `handler.pipette_volume()`, `.well_volume(piece, well)` | What each holds after the confirmed steps, even after a stop. If the run stopped on an aspiration or a dispense that was or may have been carried out, the pipette and that well are unknown, and read as none. Reading a well that isn't in the layout fails with `Refused`. |
+| `handler.pipette_volume()`, `.well_volume(piece, well)` | The liquid that each holds after the confirmed steps, even after a stop. If the run stopped on an aspiration, even of air, or a dispense that was or may have been carried out, the pipette and that well are unknown, and read as none. Reading a well that isn't in the layout fails with `Refused`. |
 
 A call fails in one of five ways, and each prints as a sentence.
 - `BadLayout`: `connect` sent nothing, because two pieces share a name, boxes or openings touch or cross, an opening reaches its box's side, a top is above the safe height, a floor isn't below its top, or a starting volume is too large, is for no such well or contradicts another.
 - `OutsideDeck`: nothing was sent, and the run can go on.
-- `NoMoveYet`: an aspiration or a dispense, even of nothing, came before this run had a move confirmed. Nothing was sent, and the run can go on.
+- `NoMoveYet`: an aspiration, a dispense or an air gap, even of nothing, came before this run had a move confirmed. Nothing was sent, and the run can go on.
 - `Refused`: a step doesn't fit the layout. Nothing was sent, no volume changed, and the run can go on. In a list, `step` is the number of the first step at fault, counting from 1. The two refusals above come first. `reason` is one of those in the table below.
 - `Stopped`: the arm was off target or reported traveling low, no acknowledgement came, the handler rejected the command, the line failed, the task was canceled, or `connect` found the arm above and outside the deck. Every later call fails with the same report. The report says whether liquid did move, or may have. See to the handler, and then `connect` again. That needs no restart, even if the line lost the end of a command.
 
@@ -74,9 +75,10 @@ A call fails in one of five ways, and each prints as a sentence.
 |-|-|
 | `:unknown_well` | The layout has no such piece or well. |
 | `:inside_labware` | A point within the tolerance of the target, named or not, is inside a piece. A piece is solid from its top downward, except for its wells. Touching it is allowed. |
-| `:not_at_well` | Liquid would move, even none, and the latest move's target isn't at least the tolerance inside a well's opening in X and Y. |
+| `:not_at_well` | Liquid would move or air be drawn, even none, and the latest move's target isn't at least the tolerance inside a well's opening in X and Y. With no layout, any air gap after the first move gets this. |
 | `:above_well` | An aspiration's target isn't below the top. A dispense may be at any height. |
-| `:overdraws`, `:overfills` | The `:well` or the `:pipette` would go below empty or above its capacity. It has which (the well, if both), the volume asked for, and the volume or room that there is. |
+| `:overdraws`, `:overfills` | The `:well` or the `:pipette` would go below empty or above its capacity. It has which (the well, if both), the volume asked for, and the volume or room that there is. Air takes up room in the pipette. |
+| `:beyond_one_command` | A dispense and the air that it would push out come to more than a frame can hold, which is about 2 L. |
 
 The layout is optional. Without one, no well is known, nothing is solid, no volume is counted, and liquid moves at any target.
 
@@ -84,11 +86,25 @@ Every command after connecting counts as a side effect, so by default `backoff.r
 
 The package reaches the device through its `Serial` port, which your program provides and opens. Copy [src/demo/device.stet](src/demo/device.stet), change its import to `lab/liquid_handler`, and call your script as [src/demo/main.stet](src/demo/main.stet) does.
 
+## Air gaps
+Thin liquids drip as the tip crosses the deck. To stop that, draw a little air after the liquid:
+
+```stet
+handler.move_to_well("plate", "A1")
+handler.aspirate(50)
+handler.air_gap(10)  // Z to 80.1, and aspirate 10
+handler.move_to_well("plate", "B3")
+handler.dispense(50)  // sent as 60, and the well gets 50
+```
+
+The tip has to be at a well, at any height, and where it's lifted to counts as the latest move's target. Air changes no reading of a well or of the pipette. Air gaps in a row add up, and the next dispense, even of nothing, pushes the air out in the same command as its liquid. If you aspirate after an air gap, that liquid comes out first, and the air goes with the dispense that takes the last of it.
+
 ## Limits
 - A command is never sent again after a lost acknowledgement. The run stops, and its report says that the command may have been carried out.
 - A stopped run sends no emergency stop, and doesn't lift the arm. A move that's under way may still finish.
 - There's no extra check of the position before liquid moves. An arm that's knocked while idle takes its next command, even a dispense, before the run stops.
 - Volumes are counted, and not measured. Each run starts from its layout's, so give the true ones when you connect again after a stop.
+- A new run takes the tip to hold no air. If an earlier run left an air gap, clear the tip first, or a dispense will fall short by that much.
 - The tip is taken to be a point. To allow for its width, make the openings narrower and the boxes larger.
 - Keeping a second program off the device is your job, and the demo's provider doesn't lock it. A second program's hello stops the first run partway, and the second goes on with whatever the pipette holds.
 
@@ -119,7 +135,7 @@ test "an arm that dips while it crosses the deck stops the run" with liquid_hand
 }
 ```
 
-It knows nothing of your layout, so if the pipette starts with liquid, say `with Serial = SimulatedHandler.new(held: 30)`. It can also be knocked aside, restarted, unplugged or given noise. [liquid_handler.fakes](liquid_handler.fakes) describes each of those, and what it records.
+It knows nothing of your layout, so if the pipette starts with liquid, say `with Serial = SimulatedHandler.new(held: 30)`. Nor can it tell air from liquid, so its `held` and `transfers` include air gaps. It can also be knocked aside, restarted, unplugged or given noise. [liquid_handler.fakes](liquid_handler.fakes) describes each of those, and what it records.
 
 ## What's proved
 These hold within one run, for any script and whatever the line answers.
@@ -130,7 +146,7 @@ These hold within one run, for any script and whatever the line answers.
 - A target outside the deck limits is refused before anything is sent, even if it's the last of a list. No other target is refused as outside, and no command has a coordinate outside the limits. The refusal gives the first such target, its first axis that's outside, and that axis's limits, unless it's a named move whose Z is beyond a frame's range.
 - If a position report is found for the X and Y move that's under way, and it's below the safe height, the run stops with that position, whatever follows. No other position report stops a run.
 - No command lowers the arm by more than the tolerance while it's more than the tolerance outside the deck in X or Y. That goes by where it was found, or last told to be. Once its hello is acknowledged, `connect` fails only for an arm that's that far outside and that far above the top, and the report has its position.
-- Liquid moves only if this run's latest move succeeded, and the last acknowledgement is within tolerance of the position that you gave it. An aspiration or a dispense before the first move is refused with nothing sent, and so is a list that begins with one. No other call gets that refusal.
+- Liquid moves only if this run's latest move succeeded, and the last acknowledgement is within tolerance of the position that you gave it, or that an air gap lifted it to. An aspiration, a dispense or an air gap before the first move is refused with nothing sent, and so is a list that begins with one. No other call gets that refusal.
 
 **Labware and volumes**
 - A layout is refused, with nothing sent, exactly when it has one of the faults above.
@@ -138,11 +154,16 @@ These hold within one run, for any script and whatever the line answers.
 - A named move goes to that well's center, at its height above the floor.
 - Liquid moves only at a well, and is drawn only below its top. No command takes a well or the pipette below empty or above its capacity.
 - The volumes start as the layout gives them. Each confirmed aspiration or dispense moves its volume between the pipette and the well at the tip, and nothing else changes them. So their total stays the same.
-- The pipette and the well at the tip read as unknown exactly when the run stopped on an aspiration or a dispense, for any cause but a rejection after which nothing has moved. Otherwise they read as counted.
-- A step is `Refused` only if its well is unknown, its target isn't at least the tolerance above, beside or inside a well of each piece, or it breaks those rules for liquid. Nothing is then sent or changed. A list is refused with the number of its first such step, going by what the earlier ones would leave.
+- The pipette and the well at the tip read as unknown exactly when the run stopped on an aspiration, even of air, or a dispense, for any cause but a rejection after which nothing has moved. Otherwise they read as counted.
+- A step is `Refused` only if its well is unknown, its target isn't at least the tolerance above, beside or inside a well of each piece, or it breaks those rules for liquid or the ones below for air. Nothing is then sent or changed. A list is refused with the number of its first such step, going by what the earlier ones would leave.
+
+**Air gaps**
+- Air is drawn only at a well, and only once the tip is acknowledged at or above the safe height. An air gap changes no counted volume, and the liquid and the air together never exceed the pipette's capacity.
+- A dispense is sent as its volume plus the air of each gap that it's the first to reach, and is refused if no frame can hold that. A gap is reached once the pipette is dispensed down to the liquid that it had when the gap was drawn.
+- A run starts with no air, and only an air gap adds any. So until there's been one, each dispense is sent with just the volume that you gave.
 
 **Steps**
-- A call sends its steps once each and in order, and nothing else. A move is Z to the travel height, across, and Z to the target, or just the last if X and Y stay the same. An aspiration or a dispense is one frame, with the volume that you gave.
+- A call sends its steps once each and in order, and nothing else. A move is Z to the travel height, across, and Z to the target, or just the last if X and Y stay the same. An aspiration or a dispense is one frame, with the volume that you gave, and any air that the dispense pushes out. An air gap is Z to the travel height, and an aspiration of its volume.
 - When a call succeeds, all of its steps were sent and acknowledged within tolerance. Whether or not it succeeds, `steps_done` grows by the number that were. So the step that stopped a run isn't counted, even if it moved liquid.
 - A run stops only if the line fails, the task is canceled, or a command is rejected, times out, ends off target or is reported traveling low. It then sends nothing more, and every call fails with the same report. That has the command and the cause, and for a miss, the axis, the target and the acknowledged position.
 
@@ -173,6 +194,7 @@ These hold within one run, for any script and whatever the line answers.
 - That no reply is lost between the line and the frame reader, and so that a sound handler finishes a script. That's compared with a plain model, on generated decks and steps.
 - That `connect` succeeds straight after a cut command, on the simulated handler and on the demo's stand-in.
 - That a target is refused as inside labware only if some point within tolerance of it really is, and which `reason`, names and volumes a refusal gives. The reason, and the volume or room, are compared with a model that tries every point, on generated labware.
+- That the air that's added to a dispense leaves the well with just the liquid that was asked for. The commands of generated runs are replayed, a nanoliter at a time, on a tip where what went in last comes out first.
 - Which fault a `BadLayout` names, and that `move_to_well` goes 1 mm above the floor if it's given no height.
 - That a timeout is noticed within 100 ms, and that a write that hangs is given up after 5 s.
 - The words of the reports and refusals, whether a failed read or write is blamed on the line or on a cancel, and where a report says that the arm was last seen.

@@ -23,7 +23,8 @@ pub shared type SimulatedHandler {
   // Every command that has arrived, including those that were rejected.
   pub readonly commands: List<Command> = [],
 
-  // Where liquid was really drawn and dispensed, and how much is in the pipette now.
+  // Where liquid was really drawn and dispensed, and how much is in the pipette now. The
+  // protocol doesn't tell air from liquid, so both include air gaps.
   pub readonly transfers: List<Transfer> = [],
   pub readonly held: Microliters = 0,
 

@@ -191,7 +191,7 @@ pub fn connect(deck: Deck, timeout: Duration = 30s, layout: Layout? = none) -> H
 // Returns the last acknowledged position, or none once the run has stopped.
 pub fn Handler.position(self) -> Position? { @arm?.acknowledged }
 
-// Returns what the pipette holds after the confirmed steps, or none if that's unknown: the run has
+// Returns the pipette's liquid after the confirmed steps, or none if that's unknown: the run has
 // no layout, or stopped on an aspiration or a dispense that may have been carried out.
 pub fn Handler.pipette_volume(self) -> Volume? {
   claim result == if @is_in_doubt() { none } else { @worktable?.pipette }
