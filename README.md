@@ -61,7 +61,7 @@ fn transfer() {
 | `handler.aspirate(volume)`, `handler.dispense(volume)` | Moves liquid where the latest move left the tip. A run has to move first. |
 | `handler.air_gap(volume)` | Lifts the tip from a well to the height at which it would travel, and draws air there. It needs a layout. See [Air gaps](#air-gaps). |
 | `handler.run(steps)` | Checks a whole list of `:move_to(target)`, `:move_to_well(piece, well)`, `:move_to_well_at(piece, well, height)`, `:aspirate(volume)`, `:dispense(volume)` and `:air_gap(volume)` steps, each against what the earlier ones would leave, and only then takes them. |
-| `handler.position()`, `.steps_done`, `.stop` | The last acknowledged position, the number of confirmed steps, and the report if the run has stopped. |
+| `handler.position()`, `.steps_done`, `.stop` | The last acknowledged position (none after a stop), the number of confirmed steps, and the report if the run has stopped. |
 | `handler.pipette_volume()`, `.well_volume(piece, well)` | The liquid that each holds after the confirmed steps, even after a stop. If the run stopped on an aspiration, even of air, or a dispense that was or may have been carried out, the pipette and that well are unknown, and read as none. Reading a well that isn't in the layout fails with `Refused`. |
 
 A call fails in one of five ways, and each prints as a sentence.
@@ -138,34 +138,39 @@ test "an arm that dips while it crosses the deck stops the run" with liquid_hand
 It knows nothing of your layout, so if the pipette starts with liquid, say `with Serial = SimulatedHandler.new(held: 30)`. Nor can it tell air from liquid, so its `held` and `transfers` include air gaps. It can also be knocked aside, restarted, unplugged or given noise. [liquid_handler.fakes](liquid_handler.fakes) describes each of those, and what it records.
 
 ## What's proved
-These hold within one run, for any script and whatever the line answers.
+These hold within one run, for any script and whatever the line answers. The *travel height* is the safe height plus the tolerance, or the latest target's height if that's greater, up to the deck's top.
 
 **Safety**
 - No command moves X or Y unless the last acknowledged Z is at or above the safe height.
 - A command is sent only once the one before it has been acknowledged within tolerance of its target on every axis, including the axes that it didn't move. When `move_to` succeeds, the arm was acknowledged within tolerance of the position that you gave.
-- A target outside the deck limits is refused before anything is sent, even if it's the last of a list. No other target is refused as outside, and no command has a coordinate outside the limits. The refusal gives the first such target, its first axis that's outside, and that axis's limits, unless it's a named move whose Z is beyond a frame's range.
+- A target outside the deck limits is refused before anything is sent, even if it's the last of a list. No other target is refused as outside, and no command has a coordinate outside the limits.
+- That refusal gives the first such target, its first axis that's outside, and that axis's limits. Those details aren't proved for a named move whose Z is beyond a frame's range.
 - If a position report is found for the X and Y move that's under way, and it's below the safe height, the run stops with that position, whatever follows. No other position report stops a run.
-- No command lowers the arm by more than the tolerance while it's more than the tolerance outside the deck in X or Y. That goes by where it was found, or last told to be. Once its hello is acknowledged, `connect` fails only for an arm that's that far outside and that far above the top, and the report has its position.
-- Liquid moves only if this run's latest move succeeded, and the last acknowledgement is within tolerance of the position that you gave it, or that an air gap lifted it to. An aspiration, a dispense or an air gap before the first move is refused with nothing sent, and so is a list that begins with one. No other call gets that refusal.
+- No command lowers the arm by more than the tolerance while it's more than the tolerance outside the deck in X or Y. That goes by where it was found, or last told to be.
+- Once its hello is acknowledged, `connect` fails only if the arm is more than the tolerance both above the deck's top and outside it in X or Y. The report has its position.
+- Liquid moves only if this run's latest move succeeded, and the last acknowledgement is within tolerance of the position that you gave it, or that an air gap lifted it to.
+- An aspiration, a dispense or an air gap before the first move is refused with nothing sent, and so is a list that begins with one. No other call gets that refusal.
 
-**Labware and volumes**
-- A layout is refused, with nothing sent, exactly when it has one of the faults above.
-- No command sends the tip into labware, even if it stops a whole tolerance off target. X and Y move only at a height that clears every top, and a Z command's target has no solid within the tolerance of it, or above that.
+**Labware and volumes,** in a run that has a layout
+- A layout is refused, with nothing sent, exactly when it has one of the faults listed under `BadLayout`.
+- No command sends the tip into labware, even if it stops a whole tolerance off target. X and Y move only at a height that clears every top, and Z moves only to a target that's at least the tolerance above each piece, beside it or inside one of its wells.
 - A named move goes to that well's center, at its height above the floor.
-- Liquid moves only at a well, and is drawn only below its top. No command takes a well or the pipette below empty or above its capacity.
+- Liquid moves only at a well, and is drawn only if the move's target is below the top. The tip itself may be up to a tolerance higher.
+- No command takes a well or the pipette below empty or above its capacity.
 - The volumes start as the layout gives them. Each confirmed aspiration or dispense moves its volume between the pipette and the well at the tip, and nothing else changes them. So their total stays the same.
-- The pipette and the well at the tip read as unknown exactly when the run stopped on an aspiration, even of air, or a dispense, for any cause but a rejection after which nothing has moved. Otherwise they read as counted.
-- A step is `Refused` only if its well is unknown, its target isn't at least the tolerance above, beside or inside a well of each piece, or it breaks those rules for liquid or the ones below for air. Nothing is then sent or changed. A list is refused with the number of its first such step, going by what the earlier ones would leave.
+- If the run stopped on an aspiration, even of air, or a dispense, the pipette and the well at the tip read as unknown. The exception is when the report gives a rejection that isn't a hardware fault. Every other reading is as counted.
+- A step is `Refused` only if its well is unknown, or if it would break one of these rules on labware, liquid or air. Nothing is then sent or changed. A list is refused with the number of its first such step, going by what the earlier ones would leave.
 
 **Air gaps**
 - Air is drawn only at a well, and only once the tip is acknowledged at or above the safe height. An air gap changes no counted volume, and the liquid and the air together never exceed the pipette's capacity.
-- A dispense is sent as its volume plus the air of each gap that it's the first to reach, and is refused if no frame can hold that. A gap is reached once the pipette is dispensed down to the liquid that it had when the gap was drawn.
-- A run starts with no air, and only an air gap adds any. So until there's been one, each dispense is sent with just the volume that you gave.
+- A dispense is sent as its volume plus the air that it pushes out, and is refused if no frame can hold that. A gap goes out with the first dispense that leaves no more liquid in the pipette than there was when the gap was drawn.
+- A run's count of air starts at zero, and only an air gap adds to it. So until there's been one, each dispense is sent with just the volume that you gave.
 
 **Steps**
 - A call sends its steps once each and in order, and nothing else. A move is Z to the travel height, across, and Z to the target, or just the last if X and Y stay the same. An aspiration or a dispense is one frame, with the volume that you gave, and any air that the dispense pushes out. An air gap is Z to the travel height, and an aspiration of its volume.
 - When a call succeeds, all of its steps were sent and acknowledged within tolerance. Whether or not it succeeds, `steps_done` grows by the number that were. So the step that stopped a run isn't counted, even if it moved liquid.
-- A run stops only if the line fails, the task is canceled, or a command is rejected, times out, ends off target or is reported traveling low. It then sends nothing more, and every call fails with the same report. That has the command and the cause, and for a miss, the axis, the target and the acknowledged position.
+- A run stops only if the line fails, the task is canceled, or a command is rejected, times out, ends off target or is reported traveling low. It then sends nothing more, and every call fails with the same report.
+- The report names the command. For a rejection, a timeout, a miss or low travel it gives that cause, and for a miss also the axis, the target and the acknowledged position.
 
 **Replies**
 - An acknowledgement is taken only from bytes that came over the line as one whole frame, with a matching checksum and the latest command's sequence number.
@@ -180,8 +185,9 @@ These hold within one run, for any script and whatever the line answers.
 ## Where the proofs stop
 - They're about the bytes that the package writes and reads. They can't stop a program from using `Serial` itself, or a handler from misreporting its position.
 - They go by the last acknowledgement, and not by where the arm has been knocked since.
-- They go by the layout, and not by what's really on the deck or in a well.
-- Low travel is only noticed if the handler reports it, and that report arrives undamaged.
+- "The well at the tip" is the one that the latest move asked for. If a knocked arm moves liquid at another well, the run stops, but that well's reading doesn't change and isn't unknown.
+- They go by the layout, and not by what's really on the deck, in a well or in the tip. An aspiration from above the liquid's surface is counted as liquid.
+- Low travel is only noticed if the handler reports it, and that report arrives undamaged and before the acknowledgement. Straying sideways during a Z command is only noticed if the arm ends off target.
 - They start afresh at each `connect`, which accepts an arm that's outside the deck unless it's also too high. The first move takes it to the travel height where it stands, and brings it in.
 - They don't cover when the handler acts. A command that reached it whole may still be under way when you connect again.
 - What a handler makes of a hello is proved of this package's frame reader, which the simulated handler uses. Real firmware has to keep to PROTOCOL.md.
@@ -197,7 +203,8 @@ These hold within one run, for any script and whatever the line answers.
 - That the air that's added to a dispense leaves the well with just the liquid that was asked for. The commands of generated runs are replayed, a nanoliter at a time, on a tip where what went in last comes out first.
 - Which fault a `BadLayout` names, and that `move_to_well` goes 1 mm above the floor if it's given no height.
 - That a timeout is noticed within 100 ms, and that a write that hangs is given up after 5 s.
-- The words of the reports and refusals, whether a failed read or write is blamed on the line or on a cancel, and where a report says that the arm was last seen.
+- That a failed write is reported as a failed line or a cancel, and so that the volumes read as unknown if it was an aspiration or a dispense.
+- The words of the reports and refusals, whether a failed read is blamed on the line or on a cancel, and where a report says that the arm was last seen.
 - That `backoff.retry` doesn't repeat a script that has sent a command after connecting.
 - Two runs on one line, and replies left over from an earlier run. Telling those apart relies on a random 32-bit sequence number.
 - That a program doesn't compile if it copies a run, clears its stop or reaches the layers below it.
