@@ -1,0 +1,86 @@
+// Tests what the volumes read as after a knocked arm has moved liquid somewhere else.
+
+import ../deck { Position, at, bench }
+import ../layout { Layout, trough_and_plate }
+import ../liquid_handler { Handler, Serial, Stopped }
+
+with liquid_handler
+
+// Starts a run, and takes 100 µL to the plate's A2.
+fn loaded_at_a2() -> Handler {
+  var handler = liquid_handler.connect(bench, timeout: 200ms, layout: trough_and_plate)
+  handler.run([:move_to_well("trough", "A1"), :aspirate(100), :move_to_well("plate", "A2")])
+  handler
+}
+
+fn plate_wells() -> List<Text> {
+  var wells = List<Text>()
+  for letter in "ABCDEFGH".chars {
+    for number in 1..=12 { wells.push("{letter}{number}") }
+  }
+
+  wells
+}
+
+// Those wells of the plate read as unknown, and the others as empty.
+fn expect_unknown_in_plate(handler: Handler, unknown: [Text]) {
+  for well in plate_wells() {
+    expect handler.well_volume("plate", well) == if unknown.has(well) { none } else { 0 }
+  }
+}
+
+test "the well that a knocked arm dispensed into is unknown, as is the one that was meant" {
+  (knock, unknown): (Position, List<Text>) = each(
+    (at(9, 0, 0), ["A2", "A3"]),
+    (at(6.6, 0, 0), ["A2", "A3"]),
+    (at(6.599, 0, 0), ["A2"]),
+    (at(-50, 0, 0), ["A2"]),
+    (at(0, 9, 0), ["A2", "B2"]),
+  )
+  var handler = loaded_at_a2()
+  Serial.offset = knock
+  expect handler.dispense(50) fails Stopped { cause: :off_target(_), .. }
+  expect_unknown_in_plate(handler, unknown)
+  expect handler.pipette_volume() is none and handler.well_volume("trough", "A1") == 1900
+}
+
+test "that well may be in another piece, and far below the tip" {
+  var handler = loaded_at_a2()
+  Serial.offset = at(-103.38, -21.24, 50)
+  expect handler.dispense(50) fails Stopped { last_seen: at(20, 40, 54.5), .. }
+  expect_unknown_in_plate(handler, ["A2"])
+  expect handler.pipette_volume() is none and handler.well_volume("trough", "A1") is none
+}
+
+test "a position report is enough to make a well unknown, and so is an aspiration of nothing" {
+  var handler = loaded_at_a2()
+  Serial.offset = at(9, 0, 0)
+  if each(true, false) {
+    Serial.drop_acknowledgement()
+    expect handler.dispense(50) fails Stopped { cause: :no_acknowledgement(_), .. }
+  } else {
+    expect handler.aspirate(0) fails Stopped { cause: :off_target(_), .. }
+  }
+
+  expect handler.stop?.last_seen == at(132.38, 61.24, 4.5)
+  expect_unknown_in_plate(handler, ["A2", "A3"])
+  expect handler.pipette_volume() is none
+}
+
+test "a knocked arm that stops in a move leaves every volume known" {
+  var handler = loaded_at_a2()
+  Serial.offset = at(9, 0, 0)
+  expect handler.move_to_well("plate", "A4") fails Stopped { cause: :off_target(_), .. }
+  expect_unknown_in_plate(handler, [])
+  expect handler.pipette_volume() == 100
+}
+
+test "so does one whose dispense is rejected" {
+  layout = Layout { ..trough_and_plate, pipette_starting_volume: 100 }
+  var handler = liquid_handler.connect(bench, layout: layout)
+  handler.move_to_well("plate", "A2")
+  Serial.offset = at(9, 0, 0)
+  expect handler.dispense(50) fails Stopped { cause: :rejected(:pipette_empty), .. }
+  expect_unknown_in_plate(handler, [])
+  expect handler.pipette_volume() == 100
+}
