@@ -204,7 +204,8 @@ pub fn Handler.pipette_volume(self) -> Volume? {
 pub fn Handler.well_volume(self, piece: Str, well: Str) -> Volume? fails Refused {
   claim if @worktable is some(table) and table.well_named(piece, well) is some(found) {
     succeeds
-      and (result is none) == (@is_in_doubt() and table.well_at_tip() == found)
+      and (result is none)
+        == (@is_in_doubt() and (table.well_at_tip() == found or @was_last_seen_over(found)))
       and (result is none or result == table.volume_of(found))
   } else {
     fails
@@ -810,6 +811,13 @@ spec fn Handler.has_counted(self, earlier: Worktable?, done: [Action]) -> Bool {
 spec fn Handler.is_in_doubt(self) -> Bool {
   @stop is some(Stopped { command: :aspirate(_) | :dispense(_), cause, .. })
     and (cause is not :rejected(_) or cause is :rejected(:hardware_fault(_)))
+}
+
+// The report's position is in the well's opening in X and Y, or on its edge.
+spec fn Handler.was_last_seen_over(self, well: Well) -> Bool {
+  @stop?.last_seen is some(position)
+    and @worktable?.layout.pieces.get(well.piece) is some(piece)
+    and piece.is_within(well.cell, position, 0)
 }
 
 // A command that moves the arm, which was told to be at `from`, leaves it clear of every piece.

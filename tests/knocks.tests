@@ -1,6 +1,7 @@
 // Tests what the volumes read as after a knocked arm has moved liquid somewhere else.
 
-import ../deck { Position, at, bench }
+import random
+import ../deck { Millimeters, Position, at, bench }
 import ../layout { Layout, trough_and_plate }
 import ../liquid_handler { Handler, Serial, Stopped }
 
@@ -83,4 +84,34 @@ test "so does one whose dispense is rejected" {
   expect handler.dispense(50) fails Stopped { cause: :rejected(:pipette_empty), .. }
   expect_unknown_in_plate(handler, [])
   expect handler.pipette_volume() == 100
+}
+
+// Steps of 0.3 mm often meet the edge of an opening, and a micrometer more or less just misses it.
+fn any_knock(edit rng: random.Rng) -> Millimeters {
+  Millimeters.units(300 * (rng.below(81) - 40) + rng.below(3) - 1)
+}
+
+// This goes by where the simulated handler moved the liquid, and not by the report.
+test "wherever the arm is knocked to, a well that has a reading really holds that much" (
+  seed: u64,
+) {
+  var rng = random.new(seed), handler = loaded_at_a2()
+  handler.dispense(20)
+  Serial.offset = at(any_knock(edit rng), any_knock(edit rng), any_knock(edit rng))
+  if rng.below(2) == 0 { Serial.drop_acknowledgement() }
+  handler.run([if rng.below(2) == 0 { :aspirate(10) } else { :dispense(50) }]) catch Stopped(_) {}
+
+  for index, well in plate_wells() {
+    reading = handler.well_volume("plate", well) else continue
+    center = at(114.38 + Millimeters(9) * (index % 12), 61.24 + Millimeters(9) * (index / 12), 0)
+    expect reading == Serial.transfers.sum(transfer => match transfer {
+      :dispensed(volume, tip) if is_in_opening(tip, center) => volume
+      :aspirated(volume, tip) if is_in_opening(tip, center) => -volume
+      else => 0
+    })
+  }
+}
+
+fn is_in_opening(tip: Position, center: Position) -> Bool {
+  (tip.x - center.x).abs() <= 2.4 and (tip.y - center.y).abs() <= 2.4
 }
