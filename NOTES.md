@@ -22,6 +22,7 @@
 15. Unless one is unknown, the volumes add up to what the run began with.
 16. Air is never counted as liquid. An air gap changes no reading, and a well gets the volume that a dispense asked for.
 17. A script with no air gap sends the commands that it would if air gaps didn't exist.
+18. If liquid may have moved unconfirmed, the well where the tip was last seen reads as unknown.
 
 ## Other rules
 - The deck limits and the tolerance include their ends. One tolerance applies to each axis separately.
@@ -44,7 +45,7 @@
 - A well's number may have any number of leading zeros. A refusal prints a known well without them.
 - In a list, a target outside the deck, named or not, and then liquid or an air gap that's too early, come before the layout's refusals, whichever step they're at. Those two have no step number, and nor has the refusal of a single call.
 - A target that's within tolerance of two pieces' solids is refused as inside the first in the layout.
-- Every rejection but a hardware fault means that no liquid moved. After any other stop on an aspiration or a dispense, even of nothing, the pipette and that well read as unknown.
+- Every rejection but a hardware fault means that no liquid moved. After any other stop on an aspiration or a dispense, even of nothing, the pipette, that well and any well that the arm was last seen over read as unknown.
 - Each run starts from its own layout's volumes and with no air, whatever an earlier run moved.
 - An air gap is one step of two commands, even if it's of nothing or the tip is already high enough: Z to the travel height, and an aspiration. A stop on the first is like one in a move, and a stop on the second like one on any aspiration.
 - An air gap that isn't at a well is refused for that, before its volume is looked at.

@@ -62,7 +62,7 @@ fn transfer() {
 | `handler.air_gap(volume)` | Lifts the tip from a well to the height at which it would travel, and draws air there. It needs a layout. See [Air gaps](#air-gaps). |
 | `handler.run(steps)` | Checks a whole list of `:move_to(target)`, `:move_to_well(piece, well)`, `:move_to_well_at(piece, well, height)`, `:aspirate(volume)`, `:dispense(volume)` and `:air_gap(volume)` steps, each against what the earlier ones would leave, and only then takes them. |
 | `handler.position()`, `.steps_done`, `.stop` | The last acknowledged position (none after a stop), the number of confirmed steps, and the report if the run has stopped. |
-| `handler.pipette_volume()`, `.well_volume(piece, well)` | The liquid that each holds after the confirmed steps, even after a stop. If the run stopped on an aspiration, even of air, or a dispense that was or may have been carried out, the pipette and that well are unknown, and read as none. Reading a well that isn't in the layout fails with `Refused`. |
+| `handler.pipette_volume()`, `.well_volume(piece, well)` | The liquid that each holds after the confirmed steps, even after a stop. If the run stopped on an aspiration, even of air, or a dispense that was or may have been carried out, the pipette and that well are unknown, and read as none. So is any well that the arm was last seen over. Reading a well that isn't in the layout fails with `Refused`. |
 
 A call fails in one of five ways, and each prints as a sentence.
 - `BadLayout`: `connect` sent nothing, because two pieces share a name, boxes or openings touch or cross, an opening reaches its box's side, a top is above the safe height, a floor isn't below its top, or a starting volume is too large, is for no such well or contradicts another.
@@ -158,7 +158,7 @@ These hold within one run, for any script and whatever the line answers. The *tr
 - Liquid moves only at a well, and is drawn only if the move's target is below the top. The tip itself may be up to a tolerance higher.
 - No command takes a well or the pipette below empty or above its capacity.
 - The volumes start as the layout gives them. Each confirmed aspiration or dispense moves its volume between the pipette and the well at the tip, and nothing else changes them. So their total stays the same.
-- If the run stopped on an aspiration, even of air, or a dispense, the pipette and the well at the tip read as unknown. The exception is when the report gives a rejection that isn't a hardware fault. Every other reading is as counted.
+- If the run stopped on an aspiration, even of air, or a dispense, the pipette and the well at the tip read as unknown. So does any well whose opening, edges included, holds the X and Y where the report says that the arm was last seen. The exception is when the report gives a rejection that isn't a hardware fault. Every other reading is as counted.
 - A step is `Refused` only if its well is unknown, or if it would break one of these rules on labware, liquid or air. Nothing is then sent or changed. A list is refused with the number of its first such step, going by what the earlier ones would leave.
 
 **Air gaps**
@@ -185,7 +185,7 @@ These hold within one run, for any script and whatever the line answers. The *tr
 ## Where the proofs stop
 - They're about the bytes that the package writes and reads. They can't stop a program from using `Serial` itself, or a handler from misreporting its position.
 - They go by the last acknowledgement, and not by where the arm has been knocked since.
-- "The well at the tip" is the one that the latest move asked for. If a knocked arm moves liquid at another well, the run stops, but that well's reading doesn't change and isn't unknown.
+- "The well at the tip" is the one that the latest move asked for. If a knocked arm moves liquid at another well, that well is only unknown if the arm was last seen over it. So its reading is wrong if none of the command's replies arrived.
 - They go by the layout, and not by what's really on the deck, in a well or in the tip. An aspiration from above the liquid's surface is counted as liquid.
 - Low travel is only noticed if the handler reports it, and that report arrives undamaged and before the acknowledgement. Straying sideways during a Z command is only noticed if the arm ends off target.
 - They start afresh at each `connect`, which accepts an arm that's outside the deck unless it's also too high. The first move takes it to the travel height where it stands, and brings it in.
@@ -204,7 +204,8 @@ These hold within one run, for any script and whatever the line answers. The *tr
 - Which fault a `BadLayout` names, and that `move_to_well` goes 1 mm above the floor if it's given no height.
 - That a timeout is noticed within 100 ms, and that a write that hangs is given up after 5 s.
 - That a failed write is reported as a failed line or a cancel, and so that the volumes read as unknown if it was an aspiration or a dispense.
-- The words of the reports and refusals, whether a failed read is blamed on the line or on a cancel, and where a report says that the arm was last seen.
+- The words of the reports and refusals, and whether a failed read is blamed on the line or on a cancel.
+- Where a report says that the arm was last seen, and so that the well that a knocked arm really used is unknown. The readings after generated knocks are compared with what the simulated handler moved.
 - That `backoff.retry` doesn't repeat a script that has sent a command after connecting.
 - Two runs on one line, and replies left over from an earlier run. Telling those apart relies on a random 32-bit sequence number.
 - That a program doesn't compile if it copies a run, clears its stop or reaches the layers below it.

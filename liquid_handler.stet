@@ -199,8 +199,8 @@ pub fn Handler.pipette_volume(self) -> Volume? {
   if @has_lost_count() { none } else { @worktable?.pipette }
 }
 
-// The same for a well, of which only the one at the tip can be unknown. It fails if the layout has
-// no such well.
+// The same for a well. Only two can be unknown: the one that the script meant, and the one that the
+// arm was last seen over. It fails if the layout has no such well.
 pub fn Handler.well_volume(self, piece: Str, well: Str) -> Volume? fails Refused {
   claim if @worktable is some(table) and table.well_named(piece, well) is some(found) {
     succeeds
@@ -212,11 +212,9 @@ pub fn Handler.well_volume(self, piece: Str, well: Str) -> Volume? fails Refused
   }
 
   if @worktable is some(table) and table.well_named(piece, well) is some(found) {
-    return if @has_lost_count() and table.well_at_tip() == found {
-      none
-    } else {
-      table.volume_of(found)
-    }
+    is_affected = table.well_at_tip() == found
+      or (@stop?.last_seen is some(seen) and table.is_over(found, seen))
+    return if @has_lost_count() and is_affected { none } else { table.volume_of(found) }
   }
 
   fail Refused { reason: :unknown_well(piece, well) }

@@ -137,6 +137,18 @@ pub fn Worktable.air_with(self, liquid: Microliters) -> Volume {
 
 pub fn Worktable.well_at_tip(self) -> Well? { well_at(@layout.pieces, @deck, @tip) }
 
+// Whether the position is in the well's opening or on its edge, at any height.
+pub fn Worktable.is_over(self, well: Well, position: Position) -> Bool {
+  proved require well.piece < @layout.pieces.size
+
+  claim result == @layout.pieces[well.piece].is_within(well.cell, position, 0)
+
+  piece = @layout.pieces[well.piece]
+  cell = piece.cell_around(position, 0) else return false
+  proof openings_are_apart(piece, position, 0, cell, well.cell)
+  cell == well.cell
+}
+
 // Returns the well that the tip is at, at any height.
 fn well_at(pieces: [Piece], deck: Deck, tip: Position?) -> Well? {
   claim if result is some(well) {
