@@ -235,3 +235,74 @@ test "air that was drawn before any liquid follows the last of it" {
   handler.run([:aspirate(100), :air_gap(5), :dispense(60), :dispense(40)])
   expect Serial.commands.last_items(2) == [:dispense(65), :dispense(60)]
 }
+
+// The stopped run's report ends with that much air, or has no word of any.
+fn expect_air_in_report(handler: Handler, air: Microliters) {
+  report = handler.stop else panic("the run has stopped")
+  if air == 0 {
+    expect not "{report}".contains("air") and not "{report}".contains("tip")
+  } else {
+    expect "{report}".ends_with(
+      ". The tip may hold up to {air} µL of air, so clear the tip before connecting again."
+    )
+  }
+}
+
+test "a report gives the air that's in the tip, and so does each later call" {
+  var handler = start()
+  short_script(edit handler)
+  Serial.drop_acknowledgement(after: each(0..3))
+  var reports = List<Stopped>()
+  handler.move_to_well("plate", "A2") catch Stopped(report) { reports.push(report) }
+  handler.dispense(100) catch Stopped(report) { reports.push(report) }
+  expect reports.size == 2 and reports.all(report => report == handler.stop)
+  expect_air_in_report(handler, 10)
+  expect handler.pipette_volume() == 100
+}
+
+type Mishap = lost_lift | lost_draw | rejected_draw
+
+test "a report counts the air of a stopped gap only if it was or may have been drawn" {
+  var handler = start()
+  mishap = each(Mishap.all)
+  handler.run([:move_to_well("trough", "A1"), :aspirate(100)])
+  match mishap {
+    :lost_lift => Serial.drop_acknowledgement()
+    :lost_draw => Serial.drop_acknowledgement(after: 1)
+    :rejected_draw => Serial.capacity = 105
+  }
+
+  expect handler.air_gap(10) fails Stopped { .. }
+  expect_air_in_report(handler, if mishap == :lost_draw { 10 } else { 0 })
+}
+
+// This leaves 100 µL of liquid, 10 of air, 50 of liquid and 5 of air, with the tip at the plate's
+// A1.
+fn two_gaps() -> Handler {
+  var handler = start()
+  short_script(edit handler)
+  handler.run([:move_to_well("trough", "A1"), :aspirate(50), :air_gap(5)])
+  handler.move_to_well("plate", "A1")
+  handler
+}
+
+test "a report counts the air that an unconfirmed dispense would have pushed out" {
+  var handler = two_gaps()
+  Serial.drop_acknowledgement()
+  expect handler.dispense(20) fails Stopped { command: :dispense(25), .. }
+  expect_air_in_report(handler, 15)
+}
+
+test "a report leaves out the air that confirmed dispenses pushed out" {
+  var handler = two_gaps()
+  handler.dispense(20)
+  is_all_out = each(false, true)
+  if is_all_out {
+    handler.run([:move_to_well("plate", "A2"), :dispense(30)])
+    expect Serial.commands.last() == :dispense(40)
+  }
+
+  Serial.drop_acknowledgement()
+  expect handler.move_to_well("plate", if is_all_out { "A3" } else { "A2" }) fails Stopped { .. }
+  expect_air_in_report(handler, if is_all_out { 0 } else { 10 })
+}
