@@ -30,6 +30,7 @@ test "a move is aborted if any axis is off, even one that it didn't move" {
     command: :move_z(50),
     cause: :off_target(miss),
     last_seen: actual,
+    air: 0,
   }
 }
 
@@ -51,5 +52,6 @@ test "a command that can't be written is aborted" {
     command: :move_z(80),
     cause: :line_failed("unplugged"),
     last_seen: at(0, 0, 0),
+    air: 0,
   }
 }

@@ -105,6 +105,9 @@ pub unique type Handler {
     table.deck == @deck and (@stop is not none or table.tip == @destination())
   }
 
+  // However a run stops, its report hides none of the air that the confirmed steps left.
+  claim if @stop is some(report) { report.air >= @counted_air() }
+
   claim every pub method {
     if old @stop is not none {
       @stop == old @stop and Serial.write never called and Link.transmit never called
@@ -589,6 +592,13 @@ fn Handler.perform(edit self, step: Action) fails Stopped {
     fails report and (old @stop is not none or is_from_command(report))
   }
 
+  // The report names the last command, and gives the counted air and any that it may have drawn.
+  claim if old @stop is none and @stop is some(report) {
+    report.command == (old self).commands_for(step).get(Link.transmit.calls.size - 1)
+      and report.air == (old self).counted_air()
+        + if step is :air_gap(volume) and @is_in_doubt() { volume } else { 0 }
+  }
+
   // What's sent is what was asked for, and liquid is never moved twice.
   claim before Link.transmit(_, command) {
     match step {
@@ -810,6 +820,8 @@ spec fn Handler.is_in_doubt(self) -> Bool {
   @stop is some(Stopped { command: :aspirate(_) | :dispense(_), cause, .. })
     and (cause is not :rejected(_) or cause is :rejected(:hardware_fault(_)))
 }
+
+spec fn Handler.counted_air(self) -> Volume { @worktable?.air_in_tip() else 0 }
 
 // The report's position is in the well's opening in X and Y, or on its edge.
 spec fn Handler.was_last_seen_over(self, well: Well) -> Bool {

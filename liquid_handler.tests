@@ -198,6 +198,7 @@ test "a failed connection reports where the arm was seen, if it was" {
     command: :hello,
     cause: :no_acknowledgement(1s),
     last_seen: at(1, 2, 3),
+    air: 0,
   }
 
   Serial.is_unplugged = true
@@ -205,6 +206,7 @@ test "a failed connection reports where the arm was seen, if it was" {
     command: :hello,
     cause: :line_failed("unplugged"),
     last_seen: none,
+    air: 0,
   }
 }
 

@@ -4,13 +4,14 @@ pub module
 
 must only panic explicitly
 
-import ./deck { Axis, Position }
+import ./deck { Axis, Position, Volume }
 import ./protocol { Command, Rejection }
 
 pub data Stopped {
   command: Command,  // the last one that the package tried to send
   cause: Cause,
   last_seen: Position?,  // from the handler's latest acknowledgement or position report
+  air: Volume = 0,       // the most that the run's air gaps may have left in the tip
 }
 
 pub type Cause =

@@ -51,6 +51,8 @@ fn Model.new(layout: Layout, deck: Deck) -> Model {
 
 fn Model.pipette(self) -> Volume { Volume.units(@contents.count(each => each == :liquid)) }
 
+fn Model.air(self) -> Volume { Volume.units(@contents.count(each => each == :air)) }
+
 fn Model.room(self) -> Volume { @layout.pipette_capacity - Volume.units(@contents.size) }
 
 fn Model.draw(edit self, volume: Microliters, what: Nanoliter) {
@@ -254,8 +256,8 @@ fn Model.try_all(edit self, steps: [Step]) -> (Int, Kind)? {
   none
 }
 
-test "a run refuses and counts as the model does, and loses no liquid" (seed: u64) {
-  var rng = random.new(seed)
+// Returns a deck and a layout, and sets up the simulated handler for them.
+fn set_up(edit rng: random.Rng) -> (Deck, Layout) {
   deck = Deck {
     min: at(-1, -1, -1),
     max: at(2, 2, 2),
@@ -276,7 +278,12 @@ test "a run refuses and counts as the model does, and loses no liquid" (seed: u6
   Serial.capacity = 0.005
   var filler = liquid_handler.connect(deck)
   filler.run([:move_to(at(0, 0, 1)), :aspirate(layout.pipette_starting_volume)])
+  (deck, layout)
+}
 
+test "a run refuses and counts as the model does, and loses no liquid" (seed: u64) {
+  var rng = random.new(seed)
+  (deck, layout) = set_up(edit rng)
   var model = Model.new(layout, deck), handler = liquid_handler.connect(deck, layout: layout)
   var real = Model.new(layout, deck)
   total = model.pipette() + model.wells.sum(well => well.held)
@@ -310,4 +317,28 @@ test "a run refuses and counts as the model does, and loses no liquid" (seed: u6
 
     expect counted == total
   }
+}
+
+// The handler carries out the command whose acknowledgement is lost, but the run can't know that.
+// So the tip may be as it was before that command, or after it.
+test "wherever a run stops, its report gives the most air that the tip may hold" (seed: u64) {
+  var rng = random.new(seed)
+  (deck, layout) = set_up(edit rng)
+  var handler = liquid_handler.connect(deck, timeout: 200ms, layout: layout)
+  var real = Model.new(layout, deck)
+  transferred = Serial.transfers.size
+  Serial.drop_acknowledgement(after: rng.below(80))
+  while handler.stop is none {
+    steps = List.filled_by(1 + rng.below(3), _ => any_step(edit rng))
+    { if steps.size > 1 { handler.run(steps) } else { call(edit handler, steps[0]) } } catch _ {}
+  }
+
+  var earlier = real.air()
+  for transfer in Serial.transfers[transferred..] {
+    earlier = real.air()
+    real.replay(transfer)
+  }
+
+  was_transfer = Serial.commands.last() is some(:aspirate(_) | :dispense(_))
+  expect handler.stop?.air == if was_transfer { max(earlier, real.air()) } else { real.air() }
 }

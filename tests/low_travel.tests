@@ -50,6 +50,7 @@ test "a report a micrometer below the safe height stops the run, whatever is ack
       command: :move_xy(20, 40),
       cause: :low_travel(low),
       last_seen: low,
+      air: 0,
     }
   }
 

@@ -75,6 +75,7 @@ test "an arm that's parked high beside the deck isn't lowered there" {
     command: :hello,
     cause: :above_and_outside(parked),
     last_seen: parked,
+    air: 0,
   }
 
   expect Serial.commands == [:hello]
