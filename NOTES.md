@@ -23,6 +23,7 @@
 16. Air is never counted as liquid. An air gap changes no reading, and a well gets the volume that a dispense asked for.
 17. A script with no air gap sends the commands that it would if air gaps didn't exist.
 18. If liquid may have moved unconfirmed, the well where the tip was last seen reads as unknown.
+19. A stopped run's report never gives less air than the run may have left in the tip.
 
 ## Other rules
 - The deck limits and the tolerance include their ends. One tolerance applies to each axis separately.
@@ -50,4 +51,5 @@
 - An air gap is one step of two commands, even if it's of nothing or the tip is already high enough: Z to the travel height, and an aspiration. A stop on the first is like one in a move, and a stop on the second like one on any aspiration.
 - An air gap that isn't at a well is refused for that, before its volume is looked at.
 - A dispense and its air go in one command, so it's refused if together they're beyond a frame's range. That comes after its other refusals.
+- A report's air includes what an unconfirmed dispense would have pushed out, even if that dispense was acknowledged off target.
 - A stop's report gives the command as it was sent, so a dispense's volume there includes its air.

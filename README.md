@@ -69,7 +69,7 @@ A call fails in one of five ways, and each prints as a sentence.
 - `OutsideDeck`: nothing was sent, and the run can go on.
 - `NoMoveYet`: an aspiration, a dispense or an air gap, even of nothing, came before this run had a move confirmed. Nothing was sent, and the run can go on.
 - `Refused`: a step doesn't fit the layout. Nothing was sent, no volume changed, and the run can go on. In a list, `step` is the number of the first step at fault, counting from 1. The two refusals above come first. `reason` is one of those in the table below.
-- `Stopped`: the arm was off target or reported traveling low, no acknowledgement came, the handler rejected the command, the line failed, the task was canceled, or `connect` found the arm above and outside the deck. Every later call fails with the same report. The report says whether liquid did move, or may have. See to the handler, and then `connect` again. That needs no restart, even if the line lost the end of a command.
+- `Stopped`: the arm was off target or reported traveling low, no acknowledgement came, the handler rejected the command, the line failed, the task was canceled, or `connect` found the arm above and outside the deck. Every later call fails with the same report. The report says whether liquid did move, or may have. Its `air` is the most air that the tip may hold, and unless that's zero, it says to clear the tip. See to the handler, and then `connect` again. That needs no restart, even if the line lost the end of a command.
 
 | `reason` | Why |
 |-|-|
@@ -104,7 +104,7 @@ The tip has to be at a well, at any height, and where it's lifted to counts as t
 - A stopped run sends no emergency stop, and doesn't lift the arm. A move that's under way may still finish.
 - There's no extra check of the position before liquid moves. An arm that's knocked while idle takes its next command, even a dispense, before the run stops.
 - Volumes are counted, and not measured. Each run starts from its layout's, so give the true ones when you connect again after a stop.
-- A new run takes the tip to hold no air. If an earlier run left an air gap, clear the tip first, or a dispense will fall short by that much.
+- A new run takes the tip to hold no air. If an earlier run left an air gap, clear the tip first, or a dispense will fall short by that much. A stop's report gives the amount, but only for that run's own air gaps.
 - The tip is taken to be a point. To allow for its width, make the openings narrower and the boxes larger.
 - Keeping a second program off the device is your job, and the demo's provider doesn't lock it. A second program's hello stops the first run partway, and the second goes on with whatever the pipette holds.
 
@@ -165,6 +165,7 @@ These hold within one run, for any script and whatever the line answers. The *tr
 - Air is drawn only at a well, and only once the tip is acknowledged at or above the safe height. An air gap changes no counted volume, and the liquid and the air together never exceed the pipette's capacity.
 - A dispense is sent as its volume plus the air that it pushes out, and is refused if no frame can hold that. A gap goes out with the first dispense that leaves no more liquid in the pipette than there was when the gap was drawn.
 - A run's count of air starts at zero, and only an air gap adds to it. So until there's been one, each dispense is sent with just the volume that you gave.
+- When a step stops a run, the report's `air` is all that the confirmed steps left. If the run stopped on an air gap's aspiration, that air is added, unless the report gives a rejection that isn't a hardware fault.
 
 **Steps**
 - A call sends its steps once each and in order, and nothing else. A move is Z to the travel height, across, and Z to the target, or just the last if X and Y stay the same. An aspiration or a dispense is one frame, with the volume that you gave, and any air that the dispense pushes out. An air gap is Z to the travel height, and an aspiration of its volume.
@@ -186,7 +187,7 @@ These hold within one run, for any script and whatever the line answers. The *tr
 - They're about the bytes that the package writes and reads. They can't stop a program from using `Serial` itself, or a handler from misreporting its position.
 - They go by the last acknowledgement, and not by where the arm has been knocked since.
 - "The well at the tip" is the one that the latest move asked for. If a knocked arm moves liquid at another well, that well is only unknown if the arm was last seen over it. So its reading is wrong if none of the command's replies arrived.
-- They go by the layout, and not by what's really on the deck, in a well or in the tip. An aspiration from above the liquid's surface is counted as liquid.
+- They go by the layout, and not by what's really on the deck, in a well or in the tip. An aspiration from above the liquid's surface is counted as liquid, and is never in a report's `air`.
 - Low travel is only noticed if the handler reports it, and that report arrives undamaged and before the acknowledgement. Straying sideways during a Z command is only noticed if the arm ends off target.
 - They start afresh at each `connect`, which accepts an arm that's outside the deck unless it's also too high. The first move takes it to the travel height where it stands, and brings it in.
 - They don't cover when the handler acts. A command that reached it whole may still be under way when you connect again.
@@ -200,7 +201,7 @@ These hold within one run, for any script and whatever the line answers. The *tr
 - That no reply is lost between the line and the frame reader, and so that a sound handler finishes a script. That's compared with a plain model, on generated decks and steps.
 - That `connect` succeeds straight after a cut command, on the simulated handler and on the demo's stand-in.
 - That a target is refused as inside labware only if some point within tolerance of it really is, and which `reason`, names and volumes a refusal gives. The reason, and the volume or room, are compared with a model that tries every point, on generated labware.
-- That the air that's added to a dispense leaves the well with just the liquid that was asked for. The commands of generated runs are replayed, a nanoliter at a time, on a tip where what went in last comes out first.
+- That the air that's added to a dispense leaves the well with just the liquid that was asked for. The commands of generated runs are replayed, a nanoliter at a time, on a tip where what went in last comes out first. The air in a stop's report is compared with that tip's too.
 - Which fault a `BadLayout` names, and that `move_to_well` goes 1 mm above the floor if it's given no height.
 - That a timeout is noticed within 100 ms, and that a write that hangs is given up after 5 s.
 - That a failed write is reported as a failed line or a cancel, and so that the volumes read as unknown if it was an aspiration or a dispense.

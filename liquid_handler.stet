@@ -595,8 +595,9 @@ fn Handler.perform(edit self, step: Action) fails Stopped {
   // The report names the last command, and gives the counted air and any that it may have drawn.
   claim if old @stop is none and @stop is some(report) {
     report.command == (old self).commands_for(step).get(Link.transmit.calls.size - 1)
-      and report.air == (old self).counted_air()
-        + if step is :air_gap(volume) and @is_in_doubt() { volume } else { 0 }
+      and report.air
+        == (old self).counted_air()
+          + if step is :air_gap(volume) and @is_in_doubt() { volume } else { 0 }
   }
 
   // What's sent is what was asked for, and liquid is never moved twice.
@@ -656,12 +657,23 @@ fn Handler.perform(edit self, step: Action) fails Stopped {
   stroke: Action = if step is :dispense(volume) { :dispense(@with_air(volume)) } else { step }
   arm = @arm.take() else fail (@stop else panic("a run without an arm has stopped"))
   @arm = carry_out(arm, stroke) catch stopped {
-    @stop = stopped
-    fail stopped
+    report = Stopped { ..stopped, air: most_air(@worktable, step, stopped) }
+    @stop = report
+    fail report
   }
 
   @steps_done += 1
   if edit @worktable is some(table) { table.record(step) }
+}
+
+// Returns the most air that the tip may hold if the run stops in this step. A dispense that wasn't
+// confirmed may have pushed none out.
+fn most_air(worktable: Worktable?, step: Action, stopped: Stopped) -> Volume {
+  proved require if worktable is some(table) { table.allows(step) }
+
+  table = worktable else return 0
+  drawn = if step is :air_gap(volume) and stopped.may_have_moved_liquid() { volume } else { 0 }
+  table.air_in_tip() + drawn
 }
 
 fn carry_out(take arm: Arm, step: Action) -> Arm fails Stopped {
@@ -755,8 +767,10 @@ spec fn is_acknowledged_at(deck: Deck, target: Position) -> Bool {
   last Link.await_acknowledgement returned actual and deck.is_on_target(target, actual)
 }
 
+// The report is a command's own, apart from its air, which an Arm knows nothing of.
 spec fn is_from_command(report: Stopped) -> Bool {
-  Arm.send failed report or Sent.confirm failed report
+  (any Arm.send(_, _) failed own { report == Stopped { ..own, air: report.air } })
+    or any Sent.confirm(_) failed own { report == Stopped { ..own, air: report.air } }
 }
 
 // Nothing is under way, and the arm wasn't left partway through a move.

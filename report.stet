@@ -69,6 +69,8 @@ pub Stopped is Shown {
       none => "The arm's position is unknown."
     }
 
-    "The run stopped while trying to {@command}, because {why} {whereabouts}"
+    story: LogLine = "The run stopped while trying to {@command}, because {why} {whereabouts}"
+    if @air == 0 { return story }
+    "{story} The tip may hold up to {@air} µL of air, so clear the tip before connecting again."
   }
 }

@@ -81,3 +81,11 @@ test "a report measures the miss along the axis that it names, in either directi
   expect stopped_by(:off_target(miss))
     .contains("because the arm is {distance} mm from its target (1.000, 2.000, 3.000) on {name}. ")
 }
+
+test "a report ends with the air in the tip, however little, and what to do about it" {
+  report = Stopped { command: :move_z(80.1), cause: :canceled, last_seen: at(1, 2, 3), air: 0.001 }
+  expect "{report}"
+    == "The run stopped while trying to move Z to 80.100, because the task was canceled. The command "
+      + "may have been carried out. The arm was last seen at (1.000, 2.000, 3.000). The tip may hold "
+      + "up to 0.001 µL of air, so clear the tip before connecting again."
+}

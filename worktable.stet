@@ -125,7 +125,11 @@ pub fn Worktable.bottom_of(self, piece: Str, well: Str) -> Position? {
 
 pub fn Worktable.volume_of(self, well: Well) -> Volume { @wells.get(well) else 0 }
 
-pub fn Worktable.air_in_tip(self) -> Volume { @air.total() }
+pub fn Worktable.air_in_tip(self) -> Volume {
+  claim result.units == @all_air_after([])
+
+  @air.total()
+}
 
 // Returns the air that a dispense of that much liquid pushes out. That's all of it, unless liquid
 // was drawn after an air gap.

@@ -239,6 +239,7 @@ test "air that was drawn before any liquid follows the last of it" {
 // The stopped run's report ends with that much air, or has no word of any.
 fn expect_air_in_report(handler: Handler, air: Microliters) {
   report = handler.stop else panic("the run has stopped")
+  expect report.air == air
   if air == 0 {
     expect not "{report}".contains("air") and not "{report}".contains("tip")
   } else {

@@ -330,7 +330,9 @@ test "wherever a run stops, its report gives the most air that the tip may hold"
   Serial.drop_acknowledgement(after: rng.below(80))
   while handler.stop is none {
     steps = List.filled_by(1 + rng.below(3), _ => any_step(edit rng))
-    { if steps.size > 1 { handler.run(steps) } else { call(edit handler, steps[0]) } } catch _ {}
+    {
+      if steps.size > 1 { handler.run(steps) } else { call(edit handler, steps[0]) }
+    } catch _ {}
   }
 
   var earlier = real.air()
