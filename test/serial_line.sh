@@ -40,3 +40,17 @@ python3 "$stand_in" --cut 9 -- sh -c '! "$0" "$1" && "$0" "$1"' "$PROGRAM" > "$w
 grep -qF 'dispense 50.000 µL, because no acknowledgement came within 5s.' "$work/output"
 test "$(grep '^handler:' "$work/output" | sed -n 9p)" = 'handler: hello at 114.38 61.24 4.5'
 test "$(grep -c '^handler: dispense 50 at' "$work/output")" = 12
+
+# Takes a signal, the exit code for it, and the command, from 1, whose wait it interrupts.
+interrupt() {
+  run_demo "$2" --signal "$1" --drop "$3"
+  grep -qF 'because the task was canceled. The command may have been carried out.' "$work/report"
+  test "$(grep -c '^handler:' "$work/output")" = "$3"
+  test "$(sed -n 's/^ended \(.*\) ms after the signal$/\1/p' "$work/output")" -lt 1000
+}
+
+# Each signal comes during the third dispense.
+for signal in 'INT 130' 'TERM 143' 'HUP 129'; do
+  interrupt $signal 17
+  grep -qF 'demo: The run stopped while trying to dispense 50.000 µL, because' "$work/report"
+done

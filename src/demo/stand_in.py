@@ -7,6 +7,7 @@ the arm does. It was written from PROTOCOL.md, and shares no code with the packa
 import argparse
 import os
 import select
+import signal
 import subprocess
 import sys
 import time
@@ -88,6 +89,7 @@ def main():
     parser.add_argument("--lag", type=float, default=0, help="seconds that each command takes")
     parser.add_argument("--drift", type=int, default=0, help="micrometers added to X by each travel")
     parser.add_argument("--drop", type=int, help="the command, from 1, to leave unacknowledged")
+    parser.add_argument("--signal", help="a signal, such as INT, to send in that command's wait")
     parser.add_argument("--cut", type=int, help="the command, from 1, whose last byte is lost")
     parser.add_argument("--unplug", type=int, help="the command, from 1, at which to hang up")
     parser.add_argument("command", nargs="+")
@@ -97,6 +99,7 @@ def main():
     host = subprocess.Popen(options.command + [os.ttyname(terminal)])
     handler, pending, byte_count = Handler(options), bytearray(), 0
     lost_byte = options.cut and options.cut * FRAME_SIZE
+    signaled_at = None
     while host.poll() is None:
         if select.select([line], [], [], 0.05)[0]:
             for byte in os.read(line, 4096):
@@ -109,7 +112,15 @@ def main():
                     os.close(line)
                     return host.wait()
                 os.write(line, replies)
-    return host.returncode
+                if options.signal and handler.count == options.drop:
+                    host.send_signal(signal.Signals[f"SIG{options.signal}"])
+                    signaled_at = time.monotonic()
+
+    if signaled_at is not None:
+        print("ended", round((time.monotonic() - signaled_at) * 1000), "ms after the signal")
+
+    # A shell gives this code for a program that a signal ended.
+    return host.returncode if host.returncode >= 0 else 128 - host.returncode
 
 
 sys.exit(main())
