@@ -54,3 +54,11 @@ for signal in 'INT 130' 'TERM 143' 'HUP 129'; do
   interrupt $signal 17
   grep -qF 'demo: The run stopped while trying to dispense 50.000 µL, because' "$work/report"
 done
+
+# No part of the script is left out, from the hello to the last dispense. The signals take turns.
+set -- 'INT 130' 'TERM 143' 'HUP 129'
+for command in $(seq 53); do
+  interrupt $1 "$command" > /dev/null
+  set -- "$2" "$3" "$1"
+done
+test "$(last_action)" = 'handler: dispense 50 at 213.38 61.24 4.5'
