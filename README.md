@@ -12,7 +12,7 @@ The second run drifts, and ends with:
 
     demo: The run stopped while trying to move X and Y to (123.380, 61.240), because the arm is 0.120 mm from its target (123.380, 61.240, 80.100) on X. The arm was last seen at (123.500, 61.240, 80.100).
 
-With a handler that speaks [PROTOCOL.md](PROTOCOL.md), run `tmp/demo /dev/ttyUSB0`.
+With a handler that speaks [PROTOCOL.md](PROTOCOL.md), run `tmp/demo /dev/ttyUSB0`. On Ctrl-C, SIGTERM or SIGHUP, the demo prints the report of a canceled run, and ends by that signal.
 
 ## Write a script
 Add the package with `stet add DIR lab/liquid_handler`, and write `may use Clock, Random, tasks`, indented, below its line in your package.stet. Lengths are in millimeters and volumes in microliters, each with three decimal places. Z grows upward.
@@ -85,6 +85,8 @@ The layout is optional. Without one, no well is known, nothing is solid, no volu
 Every command after connecting counts as a side effect, so by default `backoff.retry` won't repeat a script that has sent one. `backoff.retry_any_failure` would, and could dispense twice.
 
 The package reaches the device through its `Serial` port, which your program provides and opens. Copy [src/demo/device.stet](src/demo/device.stet), change its import to `lab/liquid_handler`, and call your script as [src/demo/main.stet](src/demo/main.stet) does.
+
+**Keep the demo's `run_until_signal` in your own program.** The package doesn't catch signals. So without it, Ctrl-C, SIGTERM or SIGHUP ends your program with no report, even though the handler may have carried out a dispense.
 
 ## Air gaps
 Thin liquids drip as the tip crosses the deck. To stop that, draw a little air after the liquid:
@@ -210,7 +212,7 @@ These hold within one run, for any script and whatever the line answers. The *tr
 - That `backoff.retry` doesn't repeat a script that has sent a command after connecting.
 - Two runs on one line, and replies left over from an earlier run. Telling those apart relies on a random 32-bit sequence number.
 - That a program doesn't compile if it copies a run, clears its stop or reaches the layers below it.
-- The simulated handler, and the demo's provider on a pseudo-terminal. Nothing has been run on real hardware.
+- The simulated handler, and the demo's provider on a pseudo-terminal, where a signal at each command gets a report within a second. Nothing has been run on real hardware.
 
 ## What's checked at run time
 A `Deck` whose limits contradict each other, a number beyond a frame's range (about 2 km, or 2 L in one command), a negative volume, or a `Piece` with too many rows or columns, none, or an opening of no width, is caught by the compiler or by a panic where you make the value.

@@ -3,6 +3,8 @@
 import cli
 import io
 import liquid_handler { Deck, Handler, Layout, Opening, Piece, Point, Position, Serial }
+import sockets
+import tasks
 import ./device { Device }
 
 // Fills the first row of a plate, on the handler at DEVICE.
@@ -59,8 +61,9 @@ fn fill_row(edit handler: Handler) {
 }
 
 fn run(device: Path) -> u8 {
+  // If the task was canceled meanwhile, it's `connect` that reports that.
   opening = Serial.open(device)
-  if opening is not :opened {
+  if opening is not :opened and not tasks.is_canceled() {
     reason = if opening is :failed(why) { why } else { "it didn't respond" }
     return io.report(1, "demo: can't open the device: {reason}")
   }
@@ -75,7 +78,17 @@ fn run(device: Path) -> u8 {
   0
 }
 
+// Keep this in your own program. Without it, Ctrl-C ends the program at once, and nothing tells the
+// operator what may have been carried out. Here it cancels the run, which stops with a report.
+fn run_until_signal(device: Path) -> u8 {
+  (exit_code, received) = sockets.until_signal([:int, :term, :hup], 5s, () => run(device))
+
+  // A shell expects the program to end by that signal, and then stops its own script too.
+  if received is some(signal) { Signals.exit_with_signal(signal) }
+  exit_code
+}
+
 fn main() -> u8 {
   options = cli.read<Options>("demo") catch e { return cli.report(e) }
-  with Serial = Device.new() { run(options.device.path()) }
+  with Serial = Device.new() { run_until_signal(options.device.path()) }
 }

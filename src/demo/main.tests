@@ -1,5 +1,8 @@
 // Tests the script on the simulated handler, as you would test your own.
 
+import sockets
+import system
+
 with liquid_handler
 
 test "each well in the row gets 50 µL" {
@@ -27,4 +30,12 @@ test "nothing is sent to a device that can't be opened" {
   Serial.is_unplugged = true
   expect run("/dev/ttyUSB0") == 1
   expect Serial.write never called
+}
+
+test "whenever Ctrl-C comes, even as the device is opened, a canceled run is reported"
+    with Signals = sockets.FakeSignals.new(), Log = system.FakeLog.new() {
+  Serial.lag = 10ms
+  Signals.after(1ms * each(0..150), :int)
+  expect run_until_signal("/dev/ttyUSB0") == 1 and Signals.exit_signal == :int
+  expect Log.lines.size == 1 and Log.lines[0].contains("because the task was canceled.")
 }

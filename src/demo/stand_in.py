@@ -95,6 +95,9 @@ def main():
     parser.add_argument("command", nargs="+")
     options = parser.parse_args()
 
+    # Ctrl-C is for the program. A real handler would keep its line open, and carry on.
+    signal.signal(signal.SIGINT, lambda *_: None)
+
     line, terminal = os.openpty()
     host = subprocess.Popen(options.command + [os.ttyname(terminal)])
     handler, pending, byte_count = Handler(options), bytearray(), 0
