@@ -1,0 +1,44 @@
+// Tests runs on a simulated handler that takes its time.
+
+import tasks
+import ../deck { Position, at, bench }
+import ../layout { trough_and_plate }
+import ../liquid_handler { Handler, Serial, Stopped }
+import ../report { OffTarget }
+
+with liquid_handler
+
+// Aspirates from the trough at a lag of 2 s, while another task waits and then knocks the arm.
+fn aspirate_with_knock(knock: Position, after: Duration) -> Handler {
+  var handler = liquid_handler.connect(bench, layout: trough_and_plate)
+  handler.move_to_well("trough", "A1")
+  Serial.lag = 2s
+  _ = tasks.all(
+    () => handler.aspirate(50) catch Stopped(_) {},
+    () => {
+      _ = tasks.sleep(after)
+      Serial.offset = knock
+    },
+  )
+
+  handler
+}
+
+test "a knock during the lag stops the run" {
+  handler = aspirate_with_knock(at(9, 0, 0), after: 1s)
+  expect handler.stop?.cause
+    == :off_target(OffTarget { axis: :x, target: at(20, 40, 3), actual: at(29, 40, 3) })
+  expect handler.stop?.last_seen == at(29, 40, 3) and handler.steps_done == 1
+}
+
+test "a knock that's within tolerance shows in the acknowledgement" {
+  handler = aspirate_with_knock(at(0.1, 0, 0), after: 1s)
+  expect handler.steps_done == 2
+  expect handler.position() == at(20.1, 40, 3) and Serial.position() == at(20.1, 40, 3)
+}
+
+test "a knock after the lag is only noticed by the next command" {
+  var handler = aspirate_with_knock(at(9, 0, 0), after: 3s)
+  expect handler.steps_done == 2 and handler.position() == at(20, 40, 3)
+  expect handler.dispense(50) fails Stopped { cause: :off_target(_), .. }
+}
