@@ -42,3 +42,10 @@ test "a knock after the lag is only noticed by the next command" {
   expect handler.steps_done == 2 and handler.position() == at(20, 40, 3)
   expect handler.dispense(50) fails Stopped { cause: :off_target(_), .. }
 }
+
+// The command reaches the handler after 1 ms, since the simulator gives each call a little time.
+test "a knock stops the run if it comes before the lag ends, even by a millisecond" {
+  knocked_ms = each(1880..2030)
+  handler = aspirate_with_knock(at(9, 0, 0), after: 1ms * knocked_ms)
+  if knocked_ms != 2001 { expect (handler.stop is not none) == (knocked_ms < 2001) }
+}

@@ -1,6 +1,8 @@
 // Tests the simulated handler by itself, with frames that are written by hand.
 
-import ../deck { at }
+import sim
+import tasks
+import ../deck { Millimeters, at }
 import ../liquid_handler { Serial }
 import ../protocol { Command, Message, Reply, Request }
 
@@ -13,16 +15,18 @@ fn ask(sequence: u32, command: Command) -> List<Message> {
 }
 
 fn listen(sequence: u32) -> List<Message> {
-  var messages = List<Message>()
-  deadline = Clock.monotonic() + 1s
+  replies_within(1s).filter(reply => reply.sequence == sequence).map(reply => reply.message)
+}
+
+fn replies_within(time: Duration) -> List<Reply> {
+  var replies = List<Reply>()
+  deadline = Clock.monotonic() + time
   while Clock.monotonic() < deadline {
     :received(bytes) = Serial.read() else panic("the line is up")
-    if Reply.decode(bytes) is some(reply) and reply.sequence == sequence {
-      messages.push(reply.message)
-    }
+    if Reply.decode(bytes) is some(reply) { replies.push(reply) }
   }
 
-  messages
+  replies
 }
 
 test "a move gets a position report and then an acknowledgement" {
@@ -117,6 +121,49 @@ test "a command waits its turn behind a slow one" {
   expect Serial.write(Request { sequence: 1, command: :hello }.encode()) is :written
   expect ask(2, :move_z(5)) == [:position(at(0, 0, 0))]
   expect listen(2) == [:acknowledged(at(0, 0, 5))]
+}
+
+// Each command lags by an even number of milliseconds, and each knock comes after an odd number, so
+// that they never tie. The moves are all sent at once, and drift.
+test "each reply says where the arm is at that moment, whenever it's knocked" (
+  lags: [u8; 3],
+  knocks: [u8; 4],
+) {
+  sim.set_max_delay(0ms)
+  _ = ask(0, :hello)
+  Serial.drift = at(0, 1, 0)
+  knock_times = knocks.map(knock => 1ms + 4ms * Int(knock))
+
+  var expected = List<Message>(), time = 0ms
+  for index, lag in lags {
+    Serial.lag = 2ms * Int(lag)
+    expect Serial.write(Request { sequence: u32(index + 1), command: :move_z(10) }.encode())
+      is :written
+
+    moves = Millimeters(1) * index
+    x_before = Millimeters(1) * knock_times.count(knock => knock < time)
+    time += Serial.lag
+    x_after = Millimeters(1) * knock_times.count(knock => knock < time)
+    expected.push(:position(at(x_before, moves, if index == 0 { 0 } else { 10 })))
+    expected.push(:acknowledged(at(x_after, moves + 1, 10)))
+  }
+
+  (heard, _) = tasks.all(
+    () => replies_within(2s).map(reply => reply.message),
+    () => tasks.each_index(knock_times.size, index => {
+      _ = tasks.sleep(knock_times[index])
+      Serial.offset.x += 1
+    }),
+  )
+  expect heard == expected
+}
+
+test "a knock doesn't change an acknowledgement that's still to be read" {
+  Serial.lag = each(0s, 20ms, 2s)
+  expect Serial.write(Request { sequence: 1, command: :hello }.encode()) is :written
+  _ = tasks.sleep(Serial.lag + 1ms)
+  Serial.offset = at(9, 0, 0)
+  expect listen(1) == [:position(at(0, 0, 0)), :acknowledged(at(0, 0, 0))]
 }
 
 test "a restart loses the replies that were still to come" {
