@@ -24,6 +24,7 @@
 17. A script with no air gap sends the commands that it would if air gaps didn't exist.
 18. If liquid may have moved unconfirmed, the well where the tip was last seen reads as unknown.
 19. A stopped run's report never gives less air than the run may have left in the tip.
+20. The simulated handler acknowledges where the arm is when the command ends.
 
 ## Other rules
 - The deck limits and the tolerance include their ends. One tolerance applies to each axis separately.
@@ -54,3 +55,5 @@
 - A dispense and its air go in one command, so it's refused if together they're beyond a frame's range. That comes after its other refusals.
 - A report's air includes what an unconfirmed dispense would have pushed out, even if that dispense was acknowledged off target.
 - A stop's report gives the command as it was sent, so a dispense's volume there includes its air.
+- The simulated handler records a transfer, and the lowest travel, where the arm is when the command arrives. A knock during the lag changes only its replies.
+- It notices a knock at the next read or write. If the line is left alone from a knock until after the lag has ended, it can't tell which came first, and takes the knock to be later. In a run that `simulate` has varied, it takes the knock to be earlier.

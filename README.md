@@ -137,7 +137,7 @@ test "an arm that dips while it crosses the deck stops the run" with liquid_hand
 }
 ```
 
-It knows nothing of your layout, so if the pipette starts with liquid, say `with Serial = SimulatedHandler.new(held: 30)`. Nor can it tell air from liquid, so its `held` and `transfers` include air gaps. It can also be knocked aside, restarted, unplugged or given noise. [liquid_handler.fakes](liquid_handler.fakes) describes each of those, and what it records.
+It knows nothing of your layout, so if the pipette starts with liquid, say `with Serial = SimulatedHandler.new(held: 30)`. Nor can it tell air from liquid, so its `held` and `transfers` include air gaps. It can also be knocked aside, restarted, unplugged or given noise. [liquid_handler.fakes](liquid_handler.fakes) describes each of those, and what it records. It acknowledges where the arm is when the command's lag ends, so a knock from another task during the lag shows in that command.
 
 ## What's proved
 These hold within one run, for any script and whatever the line answers. The *travel height* is the safe height plus the tolerance, or the latest target's height if that's greater, up to the deck's top.

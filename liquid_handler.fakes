@@ -11,7 +11,9 @@ pub shared type SimulatedHandler {
   // How long each command takes. Time is simulated, so a long lag doesn't slow a test down.
   pub lag: Duration = 0s,
 
-  // How far the arm is from where it was told to be. Set this to knock it out of place.
+  // How far the arm is from where it was told to be. Set this to knock it out of place. A knock
+  // shows in a command's acknowledgement if the line is read or written between it and the end of
+  // the lag. A run that's waiting for that command always does so.
   pub offset: Position = origin,
 
   // What each move adds to `offset`.
@@ -37,17 +39,27 @@ pub shared type SimulatedHandler {
   waypoints: Map<Int, List<Position>> = Map(),  // by index in `commands`
   inbox: FrameReader = FrameReader.new(),
   outbox: Deque<Output> = Deque(),
+  noticed_offset: Position = origin,  // the one that the outbox allows for
+  noticed_ms: Int = 0,
 }
 
 pub type Transfer = aspirated(Microliters, Position) | dispensed(Microliters, Position)
 
-// Bytes that will reach the host at a time on the simulator's clock.
-data Output { due_ms: Int, bytes: List<u8> }
+// What will reach the host at a time on the simulator's clock.
+data Output { due_ms: Int, content: Content }
+
+type Content = bytes(List<u8>) | sighting(Sighting)
+
+// A reply that says where the arm is. A knock changes it until it's due.
+data Sighting { sequence: u32, position: Position, is_acknowledgement: Bool }
 
 const origin = Position { x: 0, y: 0, z: 0 }
 
 // This is well under `Serial.read`'s time limit, so that a quiet read ends by itself.
 const longest_read_ms = 50
+
+// The time that the simulator adds to each call, unless a test says otherwise.
+const between_reads_ms = 2
 
 // `held` is what the pipette starts with.
 pub fn SimulatedHandler.new(start: Position = origin, held: Microliters = 0) -> SimulatedHandler {
@@ -79,7 +91,7 @@ pub fn SimulatedHandler.restart(edit self) {
 }
 
 // Puts any bytes on the line to the host, such as noise, after the replies that are already due.
-pub fn SimulatedHandler.inject(edit self, bytes: [u8]) { @queue(bytes, 0s) }
+pub fn SimulatedHandler.inject(edit self, bytes: [u8]) { @queue(:bytes(copy bytes), 0s) }
 
 pub SimulatedHandler is Serial {
   fn open(self, _device: Path) -> Serial.open {
@@ -89,6 +101,7 @@ pub SimulatedHandler is Serial {
   fn write(edit self, bytes: [u8]) -> Serial.write {
     if @is_unplugged or sim.should_fail("write") { return :failed("unplugged") }
 
+    @notice_knock()
     @inbox.push(bytes)
     while @inbox.next() is some(frame) {
       if Request.decode(frame) is some(request) { @answer(request) }
@@ -100,12 +113,38 @@ pub SimulatedHandler is Serial {
   fn read(edit self) -> Serial.read {
     if @is_unplugged or sim.should_fail("read") { return :failed("unplugged") }
 
-    wait_ms = @outbox.first().map(output => output.due_ms - Sim.now()) else longest_read_ms
-    if wait_ms <= 0 and @outbox.pop_front() is some(output) { return :received(output.bytes) }
+    @notice_knock()
+    wait_ms = @outbox.first().map(output => output.due_ms - Sim.now()) else Int.max_value()
+    if wait_ms <= 0 and @outbox.pop_front() is some(output) { return :received(output.bytes()) }
 
-    Sim.delay(min(wait_ms, longest_read_ms))
+    Sim.delay(quiet_ms(wait_ms))
     :received([])
   }
+}
+
+// How long a read stays quiet if the next reply is that far off. It's timed so that a later read
+// begins just as the reply is due, and sees every knock until then.
+fn quiet_ms(wait_ms: Int) -> Int {
+  if wait_ms > longest_read_ms { return min(wait_ms / 2, longest_read_ms) }
+  if wait_ms > between_reads_ms { wait_ms - between_reads_ms } else { wait_ms }
+}
+
+// A test sets `offset` directly, so a knock is found as a change since the last read or write. It
+// moves the replies that aren't yet due. `simulate` may hold up a read, so there it also moves
+// those that fell due meanwhile, or a knock during their lag could be missed.
+fn SimulatedHandler.notice_knock(edit self) {
+  now_ms = Sim.now()
+  if @offset != @noticed_offset {
+    for edit output in @outbox {
+      is_open = output.due_ms > @noticed_ms and (output.due_ms >= now_ms or Sim.is_varied())
+      if is_open and edit output.content is :sighting(sighting) {
+        sighting.position = knocked(sighting.position, @noticed_offset, @offset)
+      }
+    }
+  }
+
+  @noticed_offset = @offset
+  @noticed_ms = now_ms
 }
 
 // The command takes effect at once. Only its last reply is held back by the lag.
@@ -115,23 +154,25 @@ fn SimulatedHandler.answer(edit self, request: Request) {
   waypoints = @waypoints.swap_remove(@commands.size) else []
   @commands.push(command)
   if command != :hello and sequence != @next_sequence {
-    @reply(sequence, :rejected(:out_of_sequence), 0s)
+    @reply(sequence, :rejected(:out_of_sequence))
     return
   }
 
   @next_sequence = sequence +% 1
-  @reply(sequence, :position(@position()), 0s)
+  @queue(:sighting(Sighting { sequence, position: @position(), is_acknowledgement: false }), 0s)
   for waypoint in waypoints {
-    @reply(sequence, :position(waypoint), 0s)
+    @reply(sequence, :position(waypoint))
     if command is :move_xy(_, _) { @record_travel(waypoint.z) }
   }
 
   @carry_out(command) catch rejection {
-    @reply(sequence, :rejected(rejection), 0s)
+    @reply(sequence, :rejected(rejection))
     return
   }
 
-  if not is_dropped { @reply(sequence, :acknowledged(@position()), @lag) }
+  if not is_dropped {
+    @queue(:sighting(Sighting { sequence, position: @position(), is_acknowledgement: true }), @lag)
+  }
 }
 
 fn SimulatedHandler.carry_out(edit self, command: Command) fails Rejection {
@@ -159,22 +200,49 @@ fn SimulatedHandler.carry_out(edit self, command: Command) fails Rejection {
 fn SimulatedHandler.move(edit self, to: Position) {
   @commanded = to
   @offset = shifted(@offset, @drift)
+
+  // Drift isn't a knock, and doesn't change an earlier command's replies.
+  @noticed_offset = @offset
 }
 
 fn SimulatedHandler.record_travel(edit self, z: Millimeters) {
   @lowest_travel = min(@lowest_travel else z, z)
 }
 
-fn SimulatedHandler.reply(edit self, sequence: u32, message: Message, delay: Duration) {
-  @queue(Reply { sequence, message }.encode(), delay)
+fn SimulatedHandler.reply(edit self, sequence: u32, message: Message) {
+  @queue(:bytes(copy Reply { sequence, message }.encode()[..]), 0s)
 }
 
 // A serial line keeps its bytes in order, so the delay begins once the earlier ones are out.
-fn SimulatedHandler.queue(edit self, bytes: [u8], delay: Duration) {
+fn SimulatedHandler.queue(edit self, take content: Content, delay: Duration) {
   free_ms = max(Sim.now(), @outbox.last()?.due_ms else 0)
-  @outbox.push_back(Output { due_ms: free_ms + delay.ms(), bytes: copy bytes })
+  @outbox.push_back(Output { due_ms: free_ms + delay.ms(), content })
+}
+
+fn Output.bytes(take self) -> List<u8> {
+  match take @content {
+    :bytes(bytes) => bytes
+    :sighting(Sighting { sequence, position, is_acknowledgement }) => {
+      message: Message = if is_acknowledgement {
+        :acknowledged(position)
+      } else {
+        :position(position)
+      }
+
+      copy Reply { sequence, message }.encode()[..]
+    }
+  }
 }
 
 fn shifted(position: Position, by: Position) -> Position {
   Position { x: position.x + by.x, y: position.y + by.y, z: position.z + by.z }
+}
+
+// Returns where an arm ends up if its offset changes.
+fn knocked(position: Position, from: Position, to: Position) -> Position {
+  Position {
+    x: position.x - from.x + to.x,
+    y: position.y - from.y + to.y,
+    z: position.z - from.z + to.z,
+  }
 }

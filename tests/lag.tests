@@ -49,3 +49,25 @@ test "a knock stops the run if it comes before the lag ends, even by a milliseco
   handler = aspirate_with_knock(at(9, 0, 0), after: 1ms * knocked_ms)
   if knocked_ms != 2001 { expect (handler.stop is not none) == (knocked_ms < 2001) }
 }
+
+test "however late the tasks are resumed, a knock during the lag stops the run" {
+  var handler = liquid_handler.connect(bench)
+  handler.move_to(at(20, 40, 3))
+  Serial.lag = 2s
+  (start, after) = (Clock.monotonic(), each(1s, 1900ms, 1970ms, 1990ms))
+  (_, knocked_at) = simulate(
+    only: [],
+    () => tasks.all(
+      () => handler.aspirate(50) catch Stopped(_) {},
+      () => {
+        _ = tasks.sleep(after)
+        Serial.offset = at(9, 0, 0)
+        Clock.monotonic()
+      },
+    ),
+  )
+
+  // A held-up knock may come after the lag, but no acknowledgement is lost either way.
+  expect handler.stop?.cause is none | some(:off_target(_))
+  if knocked_at - start < 2s { expect handler.stop is not none }
+}

@@ -2,7 +2,7 @@
 
 import sim
 import tasks
-import ../deck { Millimeters, at }
+import ../deck { Millimeters, Position, at }
 import ../liquid_handler { Serial }
 import ../protocol { Command, Message, Reply, Request }
 
@@ -123,6 +123,16 @@ test "a command waits its turn behind a slow one" {
   expect listen(2) == [:acknowledged(at(0, 0, 5))]
 }
 
+// Where the next test's arm is after that many of its moves and knocks.
+fn arm_after(moves: Int, knocks: Int) -> Position {
+  z: Millimeters = if moves == 0 { 0 } else { 10 }
+  at(
+    Millimeters(9) * knocks,
+    Millimeters(1) * moves + Millimeters(0.1) * knocks,
+    z - Millimeters(2) * knocks,
+  )
+}
+
 // Each command lags by an even number of milliseconds, and each knock comes after an odd number, so
 // that they never tie. The moves are all sent at once, and drift.
 test "each reply says where the arm is at that moment, whenever it's knocked" (
@@ -140,19 +150,16 @@ test "each reply says where the arm is at that moment, whenever it's knocked" (
     expect Serial.write(Request { sequence: u32(index + 1), command: :move_z(10) }.encode())
       is :written
 
-    moves = Millimeters(1) * index
-    x_before = Millimeters(1) * knock_times.count(knock => knock < time)
+    expected.push(:position(arm_after(index, knock_times.count(knock => knock < time))))
     time += Serial.lag
-    x_after = Millimeters(1) * knock_times.count(knock => knock < time)
-    expected.push(:position(at(x_before, moves, if index == 0 { 0 } else { 10 })))
-    expected.push(:acknowledged(at(x_after, moves + 1, 10)))
+    expected.push(:acknowledged(arm_after(index + 1, knock_times.count(knock => knock < time))))
   }
 
   (heard, _) = tasks.all(
     () => replies_within(2s).map(reply => reply.message),
     () => tasks.each_index(knock_times.size, index => {
       _ = tasks.sleep(knock_times[index])
-      Serial.offset.x += 1
+      Serial.offset = at(Serial.offset.x + 9, Serial.offset.y + 0.1, Serial.offset.z - 2)
     }),
   )
   expect heard == expected
