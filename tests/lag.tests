@@ -2,7 +2,8 @@
 
 import tasks
 import ../deck { Position, at, bench }
-import ../layout { trough_and_plate }
+import ../labware { Opening, Piece, Point, plate, trough }
+import ../layout { layout_of, trough_and_plate }
 import ../liquid_handler { Handler, Serial, Stopped }
 import ../report { OffTarget }
 
@@ -70,4 +71,39 @@ test "however late the tasks are resumed, a knock during the lag stops the run" 
   // A held-up knock may come after the lag, but no acknowledgement is lost either way.
   expect handler.stop?.cause is none | some(:off_target(_))
   if knocked_at - start < 2s { expect handler.stop is not none }
+}
+
+const dense = Piece {
+  ..plate,
+  rows: 26,
+  columns: 48,
+  a1: Point { x: 111, y: 57.87 },
+  spacing: Point { x: 2.25, y: 2.25 },
+  opening: Opening { x: 1.7, y: 1.7 },
+}
+
+fn fill_largest_plate() {
+  var handler = liquid_handler.connect(bench, layout: layout_of([trough, dense]))
+  for row in "ABCDEFGHIJKLMNOPQRSTUVWXYZ".chars {
+    for column in 1..=48 {
+      handler.move_to_well("trough", "A1")
+      handler.aspirate(1)
+      handler.move_to_well("plate", "{row}{column}")
+      handler.dispense(1)
+    }
+  }
+
+  expect Serial.commands.size == 9985
+  expect handler.well_volume("plate", "Z48") == 1 and handler.well_volume("trough", "A1") == 752
+}
+
+test "the largest plate is filled at a lag of 10 s, with no need to set a time limit" {
+  Serial.lag = 10s
+  fill_largest_plate()
+}
+
+test "and at a lag of 29 s, which is 80 hours in all, with the line that README.md gives" {
+  set_time_limit(120s)
+  Serial.lag = 29s
+  fill_largest_plate()
 }
