@@ -107,3 +107,34 @@ test "and at a lag of 29 s, which is 80 hours in all, with the line that README.
   Serial.lag = 29s
   fill_largest_plate()
 }
+
+test "a test may have 40 hours of lag before it needs that line" {
+  Serial.lag = 1h
+  var handler = liquid_handler.connect(bench, timeout: 2h)
+  for _ in 1..40 { handler.move_to(at(0, 0, 5)) }
+  expect Serial.commands.size == 40
+}
+
+// A test may wait 5 million times, and a read is three waits. So 40 hours allow one every 87 ms.
+test "any wait takes few enough reads, and a timeout is still noticed within 100 ms" (
+  lag_ms: u16,
+  timeout_ms: u16,
+) {
+  timeout = 10ms + 1ms * Int(timeout_ms)
+  var handler = liquid_handler.connect(bench, timeout: timeout)
+  Serial.lag = 1ms * Int(lag_ms)
+  is_dropped = each(false, true)
+  if is_dropped { Serial.drop_acknowledgement() }
+
+  (start, earlier_reads) = (Clock.monotonic(), Serial.read.calls.size)
+  handler.move_to(at(0, 0, 5)) catch Stopped(_) {}
+  waited = Clock.monotonic() - start
+  expect Serial.read.calls.size - earlier_reads <= 5 + waited.ms() / 87
+
+  if handler.stop is some(report) {
+    expect report.cause == :no_acknowledgement(timeout) and timeout <= waited <= timeout + 100ms
+    expect is_dropped or Serial.lag >= timeout
+  } else {
+    expect not is_dropped and Serial.lag <= waited <= timeout + 100ms
+  }
+}
