@@ -111,7 +111,7 @@ The tip has to be at a well, at any height, and where it's lifted to counts as t
 - Keeping a second program off the device is your job, and the demo's provider doesn't lock it. A second program's hello stops the first run partway, and the second goes on with whatever the pipette holds.
 
 ## Test a script
-A test that says `with liquid_handler` gets a simulated handler, and reaches it as `Serial`. Time is simulated, so lag and timeouts cost nothing.
+A test that says `with liquid_handler` gets a simulated handler, and reaches it as `Serial`. Time is simulated, so a day of lag and timeouts takes about a second. [Very long tests](#very-long-tests) need one more line.
 
 ```stet
 test "the transfer survives a slow handler" with liquid_handler {
@@ -138,6 +138,19 @@ test "an arm that dips while it crosses the deck stops the run" with liquid_hand
 ```
 
 It knows nothing of your layout, so if the pipette starts with liquid, say `with Serial = SimulatedHandler.new(held: 30)`. Nor can it tell air from liquid, so its `held` and `transfers` include air gaps. It can also be knocked aside, restarted, unplugged or given noise. [liquid_handler.fakes](liquid_handler.fakes) describes each of those, and what it records. It acknowledges where the arm is when the command's lag ends, so a knock from another task during the lag shows in that command.
+
+### Very long tests
+A run reads the line at least every 100 ms while it waits, and Stet limits how often a test may wait. So a test's lag and timeouts can add up to about 40 hours, counting half a second more for each command. That's enough to fill a plate of 26 by 48 wells, one at a time, at a lag of 10 s.
+
+Beyond that, it fails with "it doesn't end, or needs set_time_limit to run this long: its tasks waited 5 million times". That needn't mean a race, whatever the advice below it says. To lift the limit, begin the test with `set_time_limit`, which takes the real time that it may run for:
+
+```stet
+test "a very slow handler fills the plate" with liquid_handler {
+  set_time_limit(120s)
+  Serial.lag = 29s
+  fill_plate()  // your own script
+}
+```
 
 ## What's proved
 These hold within one run, for any script and whatever the line answers. The *travel height* is the safe height plus the tolerance, or the latest target's height if that's greater, up to the deck's top.

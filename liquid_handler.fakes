@@ -8,7 +8,8 @@ import ./protocol { Command, FrameReader, Message, Rejection, Reply, Request }
 with Serial = replaceable(SimulatedHandler.new())
 
 pub shared type SimulatedHandler {
-  // How long each command takes. Time is simulated, so a long lag doesn't slow a test down.
+  // How long each command takes, in simulated time. If a test's lag adds up to more than about 40
+  // hours, begin it with `set_time_limit(120s)`.
   pub lag: Duration = 0s,
 
   // How far the arm is from where it was told to be. Set this to knock it out of place. A knock
@@ -55,8 +56,9 @@ data Sighting { sequence: u32, position: Position, is_acknowledgement: Bool }
 
 const origin = Position { x: 0, y: 0, z: 0 }
 
-// This is well under `Serial.read`'s time limit, so that a quiet read ends by itself.
-const longest_read_ms = 50
+// This is under `Serial.read`'s time limit, so that a quiet read ends by itself. It's only just
+// under, since each read counts toward the number of waits that a test may make.
+const longest_read_ms = 90
 
 // The time that the simulator adds to each call, unless a test says otherwise.
 const between_reads_ms = 2
