@@ -1,8 +1,7 @@
 # Notes
 
 ## Open questions
-- What should a dispense do if liquid was drawn after an air gap? The ticket has it push the air out first, but that liquid is in the way, so the well would get too much (rules 14 and 16). So it pushes out only the air that it reaches. After "aspirate 100, air gap 10, aspirate 50", a dispense of 30 is sent as 30, one of 50 as 60, and one of 70 as 80.
-- Does air take up room in the pipette? The ticket doesn't say. It does here, since the plunger draws both (rule 14). An air gap or an aspiration is refused as overfilling the pipette if the liquid and the air together wouldn't fit.
+- Should a report's air include an aspiration that may have missed the liquid? If the arm is knocked 50 mm up and aspirates 50, the tip gets air, and the report says that the command was carried out, with the pipette unknown. Its air leaves those 50 out, since "a drawing of air" is taken to mean an air gap's (rule 19). Otherwise every aspiration whose acknowledgement is lost would have to count as air too.
 
 ## Rules that must always hold
 1. The arm never travels sideways while it's low. No command that moves X or Y is sent unless the last acknowledged Z is at or above the safe height.
