@@ -151,7 +151,6 @@ pub fn Worktable.is_over(self, well: Well, position: Position) -> Bool {
 
   piece = @layout.pieces[well.piece]
   cell = piece.cell_around(position, 0) else return false
-  proof openings_are_apart(piece, position, 0, cell, well.cell)
   cell == well.cell
 }
 
