@@ -36,7 +36,7 @@
 - A position report never counts as an acknowledgement. A timeout is counted from just after the command's write, which may itself take 5 s, and may be noticed up to 100 ms late.
 - Low travel stops the run as soon as it's reported, with no wait for the move to end, and no tolerance below the safe height. A report that comes after its move's acknowledgement is ignored, since that move is no longer under way.
 - If the caller's own deadline passes during a write, the report blames the line, and not a cancel.
-- The demo takes a closed pipe on its output as it does a signal. If a signal comes while it opens the device, it reports a canceled hello. If one comes after the last acknowledgement, there's no report, but it still ends by that signal.
+- The demo takes a closed pipe on its output as it does a signal. If a signal comes while it opens the device, it reports a canceled hello. If one comes after the last acknowledgement, there's no report, but it still ends by that signal. Under nohup, it goes on ignoring SIGHUP.
 - A stopped run's report comes before any refusal, and a target outside the deck comes before liquid or an air gap that's too early. A move to where the arm already is counts as the run's first move.
 - A refusal or a miss names the first axis that's at fault, in the order X, Y, Z.
 - Without a layout, the package doesn't track how much the pipette holds, and it reads as unknown. The handler rejects too large a volume, and that stops the run.

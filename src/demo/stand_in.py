@@ -95,6 +95,10 @@ def main():
     parser.add_argument("command", nargs="+")
     options = parser.parse_args()
 
+    # Under nohup, the program would otherwise inherit a SIGHUP that's ignored.
+    if options.signal:
+        signal.signal(signal.Signals[f"SIG{options.signal}"], signal.SIG_DFL)
+
     # Ctrl-C is for the program. A real handler would keep its line open, and carry on.
     signal.signal(signal.SIGINT, lambda *_: None)
 
