@@ -16,6 +16,9 @@ pub const lopsided = Deck {
 
 pub fn at(x: Millimeters, y: Millimeters, z: Millimeters) -> Position { Position { x, y, z } }
 
+// Where a run that has no layout draws its liquid.
+pub const source = at(20, 40, 10)
+
 test "the limits themselves are allowed, and a micrometer beyond them isn't" {
   expect bench.axis_outside(at(0, 0, 0)) is none
   expect bench.axis_outside(at(400, 300, 120)) is none

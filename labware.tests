@@ -28,6 +28,26 @@ pub const plate = Piece {
   capacity: 300,
 }
 
+// This has as many wells as a piece may.
+pub const largest_plate = Piece {
+  ..plate,
+  rows: 26,
+  columns: 48,
+  a1: Point { x: 111, y: 57.87 },
+  spacing: Point { x: 2.25, y: 2.25 },
+  opening: Opening { x: 1.7, y: 1.7 },
+}
+
+// Returns "A1", "A2" and so on, row by row.
+pub fn well_names(piece: Piece) -> List<Text> {
+  var names = List<Text>()
+  for letter in "ABCDEFGHIJKLMNOPQRSTUVWXYZ"[..piece.rows].chars {
+    for number in 1..=piece.columns { names.push("{letter}{number}") }
+  }
+
+  names
+}
+
 test "a well's name is a capital letter and a number" {
   expect plate.cell_named("A1") == Cell { row: 0, column: 0 }
   expect plate.cell_named("H12") == Cell { row: 7, column: 11 }
@@ -38,4 +58,5 @@ test "a well's name is a capital letter and a number" {
     is none
 }
 
-expect Piece { ..plate, rows: 26, columns: 48 }.cell_named("Z48") == Cell { row: 25, column: 47 }
+expect largest_plate.cell_named("Z48") == Cell { row: 25, column: 47 }
+expect well_names(Piece { ..plate, rows: 2, columns: 3 }) == ["A1", "A2", "A3", "B1", "B2", "B3"]

@@ -1,4 +1,4 @@
-import ./deck { at, bench, lopsided }
+import ./deck { at, bench, lopsided, source }
 
 with liquid_handler
 
@@ -102,7 +102,6 @@ test "a new run can start after one has stopped" {
   expect Serial.position() == at(20, 40, 10)
 }
 
-const source = at(20, 40, 10)
 const well = at(200, 60, 12.5)
 const transfer: List<Step> = [:move_to(source), :aspirate(50), :move_to(well), :dispense(50)]
 

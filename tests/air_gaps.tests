@@ -5,14 +5,9 @@ import ../labware { Piece, trough }
 import ../layout { Layout, trough_and_plate }
 import ../liquid_handler { Handler, NoMoveYet, Refused, Serial, Site, Step, Stopped }
 import ../refusal { Reason }
+import ./helpers { in_trough, start }
 
 with liquid_handler
-
-fn start(layout: Layout = trough_and_plate) -> Handler {
-  liquid_handler.connect(bench, timeout: 200ms, layout: layout)
-}
-
-const in_trough = Site { piece: "trough", well: "A1" }
 
 // A test that calls this is run twice: with a list, and with single calls.
 fn short_script(edit handler: Handler) {

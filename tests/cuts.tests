@@ -1,6 +1,6 @@
 // Tests what becomes of a command when the line loses its end, and the script connects again.
 
-import ../deck { at, bench }
+import ../deck { at, bench, source }
 import ../liquid_handler { Handler, Serial, Step, Stopped }
 import ../protocol { Request, frame_size }
 
@@ -26,7 +26,6 @@ fn connect_as(sequence: u32) -> Handler {
   liquid_handler.connect(bench, timeout: 200ms)
 }
 
-const source = at(20, 40, 10)
 const fill: List<Step> = [:move_to(source), :aspirate(100)]
 
 test "connecting doesn't set off dispense number 61, whose last byte was lost" {

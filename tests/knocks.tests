@@ -2,30 +2,23 @@
 
 import random
 import ../deck { Millimeters, Position, at, bench }
+import ../labware { plate, well_names }
 import ../layout { Layout, trough_and_plate }
 import ../liquid_handler { Handler, Serial, Stopped }
+import ./helpers { start }
 
 with liquid_handler
 
 // Starts a run, and takes 100 µL to the plate's A2.
 fn loaded_at_a2() -> Handler {
-  var handler = liquid_handler.connect(bench, timeout: 200ms, layout: trough_and_plate)
+  var handler = start()
   handler.run([:move_to_well("trough", "A1"), :aspirate(100), :move_to_well("plate", "A2")])
   handler
 }
 
-fn plate_wells() -> List<Text> {
-  var wells = List<Text>()
-  for letter in "ABCDEFGH".chars {
-    for number in 1..=12 { wells.push("{letter}{number}") }
-  }
-
-  wells
-}
-
 // Those wells of the plate read as unknown, and the others as empty.
 fn expect_unknown_in_plate(handler: Handler, unknown: [Text]) {
-  for well in plate_wells() {
+  for well in well_names(plate) {
     expect handler.well_volume("plate", well) == if unknown.has(well) { none } else { 0 }
   }
 }
@@ -101,7 +94,7 @@ test "wherever the arm is knocked to, a well that has a reading really holds tha
   if rng.below(2) == 0 { Serial.drop_acknowledgement() }
   handler.run([if rng.below(2) == 0 { :aspirate(10) } else { :dispense(50) }]) catch Stopped(_) {}
 
-  for index, well in plate_wells() {
+  for index, well in well_names(plate) {
     reading = handler.well_volume("plate", well) else continue
     center = at(114.38 + Millimeters(9) * (index % 12), 61.24 + Millimeters(9) * (index / 12), 0)
     expect reading == Serial.transfers.sum(transfer => match transfer {

@@ -7,6 +7,7 @@ import ../labware { Opening, Piece, Point }
 import ../layout { Layout }
 import ../liquid_handler { Handler, Refused, Serial, Step, Transfer }
 import ../refusal { Reason, Vessel }
+import ./helpers { call }
 
 with liquid_handler
 
@@ -230,17 +231,6 @@ fn any_step(edit rng: random.Rng) -> Step {
     6..=8 => :aspirate(nanoliters(edit rng, 3))
     9..=10 => :air_gap(nanoliters(edit rng, 2))
     else => :dispense(nanoliters(edit rng, 3))
-  }
-}
-
-fn call(edit handler: Handler, step: Step) {
-  match step {
-    :move_to(target) => handler.move_to(target)
-    :move_to_well(piece, well) => handler.move_to_well(piece, well)
-    :move_to_well_at(piece, well, height) => handler.move_to_well(piece, well, height)
-    :aspirate(volume) => handler.aspirate(volume)
-    :dispense(volume) => handler.dispense(volume)
-    :air_gap(volume) => handler.air_gap(volume)
   }
 }
 

@@ -2,7 +2,7 @@
 
 import tasks
 import ../deck { Position, at, bench }
-import ../labware { Opening, Piece, Point, plate, trough }
+import ../labware { largest_plate, trough, well_names }
 import ../layout { layout_of, trough_and_plate }
 import ../liquid_handler { Handler, Serial, Stopped }
 import ../report { OffTarget }
@@ -73,24 +73,13 @@ test "however late the tasks are resumed, a knock during the lag stops the run" 
   if knocked_at - start < 2s { expect handler.stop is not none }
 }
 
-const dense = Piece {
-  ..plate,
-  rows: 26,
-  columns: 48,
-  a1: Point { x: 111, y: 57.87 },
-  spacing: Point { x: 2.25, y: 2.25 },
-  opening: Opening { x: 1.7, y: 1.7 },
-}
-
 fn fill_largest_plate() {
-  var handler = liquid_handler.connect(bench, layout: layout_of([trough, dense]))
-  for row in "ABCDEFGHIJKLMNOPQRSTUVWXYZ".chars {
-    for column in 1..=48 {
-      handler.move_to_well("trough", "A1")
-      handler.aspirate(1)
-      handler.move_to_well("plate", "{row}{column}")
-      handler.dispense(1)
-    }
+  var handler = liquid_handler.connect(bench, layout: layout_of([trough, largest_plate]))
+  for well in well_names(largest_plate) {
+    handler.move_to_well("trough", "A1")
+    handler.aspirate(1)
+    handler.move_to_well("plate", well)
+    handler.dispense(1)
   }
 
   expect Serial.commands.size == 9985

@@ -1,6 +1,6 @@
 // Tests which position reports stop a run.
 
-import ../deck { Position, at, bench }
+import ../deck { Position, at, bench, source }
 import ../liquid_handler { Serial, Stopped }
 import ../protocol { Reply, Request }
 
@@ -29,8 +29,6 @@ ReportingLine is Serial {
     :received(bytes)
   }
 }
-
-const source = at(20, 40, 10)
 
 test "nothing is drawn after the arm has reported crossing the deck low" {
   var handler = liquid_handler.connect(bench)

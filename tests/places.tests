@@ -1,11 +1,9 @@
 // Tests that a run doesn't work in the wrong place, going by what the simulated arm really did.
 
-import ../deck { at, bench }
+import ../deck { at, bench, source }
 import ../liquid_handler { NoMoveYet, OutsideDeck, Serial, SimulatedHandler, Stopped }
 
 with liquid_handler
-
-const source = at(20, 40, 10)
 
 test "nothing is drawn where the arm happens to be found"
     with Serial = SimulatedHandler.new(at(-50, 0, 10)) {

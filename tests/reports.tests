@@ -2,8 +2,8 @@
 
 import ../deck { Microliters, at, bench }
 import ../liquid_handler { Serial }
-import ../protocol { Reply, Request }
 import ../report { Cause, Stopped }
+import ./helpers { inject_hardware_fault }
 
 with liquid_handler
 
@@ -20,10 +20,7 @@ test "a dispense that ends off target is reported as carried out" {
 test "a dispense that ends in a hardware fault is reported as perhaps carried out" {
   var handler = liquid_handler.connect(bench)
   handler.run([:move_to(at(0, 0, 0)), :aspirate(100)])
-  latest = Serial.write.calls.last() else panic("a command was sent")
-  Request { sequence, .. } = Request.decode(latest.args.bytes) else panic("it was a whole frame")
-  fault = Reply { sequence: sequence +% 1, message: :rejected(:hardware_fault(17)) }
-  Serial.inject(fault.encode())
+  inject_hardware_fault()
   handler.dispense(50) catch _ {}
 
   expect Serial.held == 50

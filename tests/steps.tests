@@ -3,6 +3,7 @@
 import ../deck { Deck, Microliters, Millimeters, Position, at }
 import ../liquid_handler { Handler, NoMoveYet, Serial, SimulatedHandler, Step, Stopped }
 import ../protocol { Command }
+import ./helpers { call }
 
 with liquid_handler
 
@@ -83,17 +84,6 @@ fn can_start_at(deck: Deck, start: Position) -> Bool {
   (start.z - deck.max.z) <= deck.tolerance
     or ((start.x - start.x.clamp(deck.min.x, deck.max.x)).abs() <= deck.tolerance
       and (start.y - start.y.clamp(deck.min.y, deck.max.y)).abs() <= deck.tolerance)
-}
-
-fn call(edit handler: Handler, step: Step) {
-  match step {
-    :move_to(target) => handler.move_to(target)
-    :move_to_well(piece, well) => handler.move_to_well(piece, well)
-    :move_to_well_at(piece, well, height) => handler.move_to_well(piece, well, height)
-    :aspirate(volume) => handler.aspirate(volume)
-    :dispense(volume) => handler.dispense(volume)
-    :air_gap(volume) => handler.air_gap(volume)
-  }
 }
 
 test "each step is sent once and in order, by a list or by calls" (

@@ -1,20 +1,12 @@
 // Tests that liquid is counted, and moves only where and when the layout has it to move.
 
 import ../deck { Microliters, at, bench }
-import ../labware { Opening, Piece, Point, plate, trough }
+import ../labware { Opening, Piece, largest_plate, plate, trough, well_names }
 import ../layout { Layout, layout_of, trough_and_plate }
 import ../liquid_handler { Handler, Refused, Serial, SimulatedHandler, Site, Step, Stopped }
-import ../protocol { Reply, Request }
+import ./helpers { in_plate, in_trough, inject_hardware_fault, start }
 
 with liquid_handler
-
-fn start(layout: Layout = trough_and_plate) -> Handler {
-  liquid_handler.connect(bench, timeout: 200ms, layout: layout)
-}
-
-fn in_plate(well: Str) -> Site { Site { piece: "plate", well } }
-
-const in_trough = Site { piece: "trough", well: "A1" }
 
 // Draws from the trough, and puts 50 µL into each well of row A.
 fn row_list(drawn: Microliters) -> List<Step> {
@@ -207,13 +199,7 @@ test "any other stop on an aspiration, even of nothing, leaves its volumes unkno
   match each(Mishap.all) {
     :knocked => Serial.offset = at(1, 0, 0)
     :unplugged => Serial.is_unplugged = true
-    :hardware_fault => {
-      latest = Serial.write.calls.last() else panic("a command was sent")
-      Request { sequence, .. } =
-        Request.decode(latest.args.bytes) else panic("it was a whole frame")
-      fault = Reply { sequence: sequence +% 1, message: :rejected(:hardware_fault(17)) }
-      Serial.inject(fault.encode())
-    }
+    :hardware_fault => inject_hardware_fault()
   }
 
   expect handler.aspirate(each(0, 50)) fails Stopped { .. }
@@ -226,19 +212,8 @@ test "any other stop on an aspiration, even of nothing, leaves its volumes unkno
 }
 
 test "every well of the largest plate is filled" {
-  largest = Piece {
-    ..plate,
-    rows: 26,
-    columns: 48,
-    spacing: Point { x: 2.25, y: 2.25 },
-    opening: Opening { x: 1.5, y: 1.5 },
-  }
-
-  var wells = List<Text>(), steps = List<Step>()
-  for letter in "ABCDEFGHIJKLMNOPQRSTUVWXYZ".chars {
-    for number in 1..=48 { wells.push("{letter}{number}") }
-  }
-
+  wells = well_names(largest_plate)
+  var steps = List<Step>()
   for well in wells {
     steps.append([
       :move_to_well("trough", "A1"),
@@ -248,9 +223,9 @@ test "every well of the largest plate is filled" {
     ])
   }
 
-  var handler = start(layout_of([trough, largest]))
+  var handler = start(layout_of([trough, largest_plate]))
   handler.run(steps)
-  expect Serial.transfers.last() == :dispensed(1, at(220.13, 117.49, 4.5))
+  expect Serial.transfers.last() == :dispensed(1, at(216.75, 114.12, 4.5))
   expect handler.well_volume("trough", "A1") == 2000 - 26 * 48
   for well in wells { expect handler.well_volume("plate", well) == 1 }
 }

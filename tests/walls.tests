@@ -4,6 +4,7 @@ import ../deck { Deck, Position, at, bench }
 import ../labware { Opening, Piece, plate }
 import ../layout { layout_of, trough_and_plate }
 import ../liquid_handler { OutsideDeck, Refused, Serial, Site, Stopped }
+import ./helpers { start }
 
 with liquid_handler
 
@@ -64,7 +65,7 @@ test "a list is refused at its first move into labware, before anything is sent"
 }
 
 test "the old refusals, and a stopped run's report, come first" {
-  var handler = liquid_handler.connect(bench, timeout: 200ms, layout: trough_and_plate)
+  var handler = start()
   wall = at(101, 60, 3)
   expect handler.move_to(at(101, 60, -1)) fails OutsideDeck { .. }
   expect handler.run([:move_to(wall), :move_to(at(401, 0, 10))]) fails OutsideDeck { .. }

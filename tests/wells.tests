@@ -3,6 +3,7 @@
 import ../deck { Deck, Millimeters, at, bench }
 import ../layout { trough_and_plate }
 import ../liquid_handler { NoMoveYet, OutsideDeck, Refused, Serial, Site, Stopped }
+import ./helpers { start }
 
 with liquid_handler
 
@@ -72,7 +73,7 @@ test "a height that takes Z beyond a frame's range is outside even the tallest d
 }
 
 test "an unknown well comes after the old refusals, and after a stopped run's report" {
-  var handler = liquid_handler.connect(bench, timeout: 200ms, layout: trough_and_plate)
+  var handler = start()
   expect handler.run([
     :move_to_well("plate", "I1"),
     each(:move_to(at(401, 0, 10)), :move_to_well_at("plate", "A1", 117)),
