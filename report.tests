@@ -1,3 +1,5 @@
+// Tests the words of a report. tests/stopped_transfers.tests holds them to what a run really did.
+
 import ./deck { at }
 
 fn stopped_by(take cause: Cause) -> Text {

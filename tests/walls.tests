@@ -64,7 +64,7 @@ test "a list is refused at its first move into labware, before anything is sent"
   expect Serial.commands == [:hello]
 }
 
-test "the old refusals, and a stopped run's report, come first" {
+test "a move into labware comes after a target outside the deck, and a stopped run's report" {
   var handler = start()
   wall = at(101, 60, 3)
   expect handler.move_to(at(101, 60, -1)) fails OutsideDeck { .. }

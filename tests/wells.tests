@@ -72,7 +72,7 @@ test "a height that takes Z beyond a frame's range is outside even the tallest d
   expect Serial.commands == [:hello]
 }
 
-test "an unknown well comes after the old refusals, and after a stopped run's report" {
+test "an unknown well comes after OutsideDeck, NoMoveYet and a stopped run's report" {
   var handler = start()
   expect handler.run([
     :move_to_well("plate", "I1"),
