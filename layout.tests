@@ -65,6 +65,17 @@ test "a bad layout is refused with a sentence, and not even a hello is sent" {
   expect refusal_of(layout) == why
 }
 
+test "a layout with several faults is refused for the pipette's, or else the first piece's" {
+  overfilled = Piece { ..trough, starting_volumes: [("A1", 20_000.001)] }
+  tall = Piece { ..plate, top: 81 }
+  expect refusal_of(Layout { ..layout_of([overfilled, tall]), pipette_starting_volume: 1001 })
+    == "the pipette starts with 1001.000 µL, and its capacity is 1000.000 µL."
+  expect refusal_of(layout_of([overfilled, tall]))
+    == "well A1 of trough starts with 20000.001 µL, and its capacity is 20000.000 µL."
+  expect refusal_of(layout_of([tall, overfilled]))
+    == "the top of plate, at 81.000, is above the safe height of 80.000."
+}
+
 test "a layout that's just within the rules is accepted" {
   layout = each(
     trough_and_plate,

@@ -302,3 +302,36 @@ test "a report leaves out the air that confirmed dispenses pushed out" {
   expect handler.move_to_well("plate", if is_all_out { "A3" } else { "A2" }) fails Stopped { .. }
   expect_air_in_report(handler, if is_all_out { 0 } else { 10 })
 }
+
+test "a report counts the air of a dispense that was acknowledged off target" {
+  var handler = start()
+  short_script(edit handler)
+  handler.move_to_well("plate", "A2")
+  Serial.offset = at(9, 0, 0)
+  expect handler.dispense(50) fails Stopped { command: :dispense(60), cause: :off_target(_), .. }
+  expect Serial.commands.last() == :dispense(60)
+  expect_air_in_report(handler, 10)
+  expect handler.well_volume("plate", "A2") is none and handler.well_volume("plate", "A3") is none
+  expect handler.pipette_volume() is none and handler.well_volume("trough", "A1") == 1900
+}
+
+test "a report doesn't count an aspiration that missed the liquid as air" {
+  var handler = start()
+  handler.move_to_well("trough", "A1")
+  Serial.offset = at(0, 0, 50)
+  expect handler.aspirate(50) fails Stopped { last_seen: at(20, 40, 53), .. }
+  expect handler.well_volume("trough", "A1") is none and handler.pipette_volume() is none
+  expect_air_in_report(handler, 0)
+}
+
+test "a new run starts from its own layout, and knows nothing of an earlier run's air" {
+  var first = start()
+  short_script(edit first)
+
+  var second = start(Layout { ..trough_and_plate, pipette_starting_volume: 100 })
+  expect second.well_volume("trough", "A1") == 2000
+  second.move_to_well("plate", "A1")
+  second.dispense(100)
+  expect Serial.commands.last() == :dispense(100)
+  expect second.well_volume("plate", "A1") == 100 and second.pipette_volume() == 0
+}

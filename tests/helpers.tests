@@ -29,6 +29,12 @@ pub fn call(edit handler: Handler, step: Step) {
   }
 }
 
+// Takes a step by its own call, and returns the sentence that it fails with, if any.
+pub fn refusal_sentence(edit handler: Handler, step: Step) -> Text? {
+  call(edit handler, step) catch refusal { return "{refusal}" }
+  none
+}
+
 // The next command is carried out, but the first reply to it is a hardware fault.
 pub fn inject_hardware_fault() {
   latest = Serial.write.calls.last() else panic("a command was sent")

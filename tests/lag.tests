@@ -32,6 +32,12 @@ test "a knock during the lag stops the run" {
   expect handler.stop?.last_seen == at(29, 40, 3) and handler.steps_done == 1
 }
 
+test "that knock doesn't change where the transfer is recorded" {
+  handler = aspirate_with_knock(at(9, 0, 0), after: 1s)
+  expect handler.stop?.last_seen == at(29, 40, 3)
+  expect Serial.transfers == [:aspirated(50, at(20, 40, 3))]
+}
+
 test "a knock that's within tolerance shows in the acknowledgement" {
   handler = aspirate_with_knock(at(0.1, 0, 0), after: 1s)
   expect handler.steps_done == 2

@@ -4,7 +4,7 @@ import ../deck { Microliters, at, bench }
 import ../labware { Opening, Piece, largest_plate, plate, trough, well_names }
 import ../layout { Layout, layout_of, trough_and_plate }
 import ../liquid_handler { Handler, Refused, Serial, SimulatedHandler, Site, Step, Stopped }
-import ./helpers { in_plate, in_trough, inject_hardware_fault, start }
+import ./helpers { in_plate, in_trough, inject_hardware_fault, refusal_sentence, start }
 
 with liquid_handler
 
@@ -39,6 +39,23 @@ test "a list that would run dry is refused whole, and the run can go on" {
   expect Serial.commands == [:hello]
   expect handler.well_volume("trough", "A1") == 2000 and handler.pipette_volume() == 0
   expect handler.run(row_list(600)) succeeds
+}
+
+test "one run's transfers draw a well down until it's empty, and the next is refused" {
+  var handler = start(layout_of([Piece { ..plate, starting_volumes: [("A1", 200)] }]))
+  for _ in 0..4 {
+    handler.move_to_well("plate", "A1")
+    handler.aspirate(50)
+    handler.move_to_well("plate", "B3", height: 2)
+    handler.dispense(50)
+  }
+
+  expect handler.well_volume("plate", "A1") == 0 and handler.well_volume("plate", "B3") == 200
+
+  handler.move_to_well("plate", "A1")
+  expect refusal_sentence(edit handler, :aspirate(50))
+    == "The call was refused, because at well A1 of plate, it takes 50.000 µL from the well, which "
+      + "holds 0.000 µL."
 }
 
 test "liquid moves only at a well, and only within what's held and what there's room for" {

@@ -1,10 +1,10 @@
 // Tests that a target is refused if the tip could end up inside labware.
 
 import ../deck { Deck, Position, at, bench }
-import ../labware { Opening, Piece, plate }
+import ../labware { Opening, Piece, Point, plate, trough }
 import ../layout { layout_of, trough_and_plate }
 import ../liquid_handler { OutsideDeck, Refused, Serial, Site, Stopped }
-import ./helpers { start }
+import ./helpers { refusal_sentence, start }
 
 with liquid_handler
 
@@ -52,6 +52,22 @@ test "half of an opening's width isn't rounded" {
   handler.run([:move_to(at(116.78, 63.639, 3.5)), :move_to(at(111.98, 58.841, 3.5))])
   beyond = each(at(116.781, 61.24, 5), at(111.979, 61.24, 5), at(114.38, 63.64, 5))
   expect handler.move_to(beyond) fails Refused { .. }
+}
+
+test "a target that could hit two pieces is refused for the first in the layout" {
+  rack = Piece {
+    ..trough,
+    name: "rack",
+    min: Point { x: 30.1, y: 10 },
+    max: Point { x: 50, y: 70 },
+    a1: Point { x: 40, y: 40 },
+  }
+
+  (pieces, name): (List<Piece>, Text) = each(([trough, rack], "trough"), ([rack, trough], "rack"))
+  var handler = start(layout_of(pieces))
+  expect refusal_sentence(edit handler, :move_to(at(30.05, 40, 10)))
+    == "The call was refused, because a move to (30.050, 40.000, 10.000) could hit the piece {name}."
+  expect Serial.commands == [:hello]
 }
 
 test "a list is refused at its first move into labware, before anything is sent" {

@@ -3,7 +3,7 @@
 import ../deck { Deck, Millimeters, at, bench }
 import ../layout { trough_and_plate }
 import ../liquid_handler { NoMoveYet, OutsideDeck, Refused, Serial, Site, Stopped }
-import ./helpers { start }
+import ./helpers { refusal_sentence, start }
 
 with liquid_handler
 
@@ -70,6 +70,21 @@ test "a height that takes Z beyond a frame's range is outside even the tallest d
   expect handler.move_to_well("plate", "A1", highest) fails OutsideDeck { axis: :z, .. }
   expect handler.run([:move_to_well_at("plate", "A1", highest)]) fails OutsideDeck { axis: :z, .. }
   expect Serial.commands == [:hello]
+}
+
+test "a plate may reach outside the deck, and only the moves out there are refused" {
+  narrow = Deck { ..bench, max: at(200, 300, 120) }
+  var handler = liquid_handler.connect(narrow, layout: trough_and_plate)
+  expect refusal_sentence(edit handler, :move_to_well("plate", "A11"))
+    == "The target (204.380, 61.240, 4.500) is outside the deck: X has to be from 0.000 to 200.000."
+  expect handler.well_volume("plate", "A11") == 0
+  expect handler.move_to_well("plate", "A10") succeeds
+  expect handler.move_to_well("plate", "A1", height: 2_147_483.647) fails OutsideDeck {
+    target: at(114.38, 61.24, 2_147_483.647),
+    axis: :z,
+    min: 0,
+    max: 120,
+  }
 }
 
 test "an unknown well comes after OutsideDeck, NoMoveYet and a stopped run's report" {
