@@ -55,6 +55,16 @@ for signal in 'INT 130' 'TERM 143' 'HUP 129'; do
   grep -qF 'demo: The run stopped while trying to dispense 50.000 µL, because' "$work/report"
 done
 
+# Under nohup, SIGHUP during the third dispense changes nothing.
+run_demo 0 --lag 0.02 --signal HUP --signal-at 17 nohup
+test "$(grep -c '^handler: dispense 50 at' "$work/output")" = 12
+test "$(grep -c '^handler:' "$work/output")" = 53
+
+# If the pipe that it prints to is closed then, the run is canceled, and it ends by SIGPIPE.
+run_demo 141 --lag 0.12 --close 17
+grep -qF 'because the task was canceled.' "$work/report"
+test "$(grep -c '^handler: dispense 50 at' "$work/output")" = 3
+
 # No part of the script is left out, from the hello to the last dispense. The signals take turns.
 set -- 'INT 130' 'TERM 143' 'HUP 129'
 for command in $(seq 53); do

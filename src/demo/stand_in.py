@@ -90,6 +90,8 @@ def main():
     parser.add_argument("--drift", type=int, default=0, help="micrometers added to X by each travel")
     parser.add_argument("--drop", type=int, help="the command, from 1, to leave unacknowledged")
     parser.add_argument("--signal", help="a signal, such as INT, to send in that command's wait")
+    parser.add_argument("--signal-at", type=int, help="another command, from 1, to send it in")
+    parser.add_argument("--close", type=int, help="the command, from 1, in which stdout is closed")
     parser.add_argument("--cut", type=int, help="the command, from 1, whose last byte is lost")
     parser.add_argument("--unplug", type=int, help="the command, from 1, at which to hang up")
     parser.add_argument("command", nargs="+")
@@ -103,7 +105,8 @@ def main():
     signal.signal(signal.SIGINT, lambda *_: None)
 
     line, terminal = os.openpty()
-    host = subprocess.Popen(options.command + [os.ttyname(terminal)])
+    output = subprocess.PIPE if options.close else None
+    host = subprocess.Popen(options.command + [os.ttyname(terminal)], stdout=output)
     handler, pending, byte_count = Handler(options), bytearray(), 0
     lost_byte = options.cut and options.cut * FRAME_SIZE
     signaled_at = None
@@ -118,6 +121,10 @@ def main():
                 if handler.count == options.unplug:
                     os.close(line)
                     return host.wait()
+                if handler.count == options.close:
+                    host.stdout.close()
+                if options.signal and handler.count == options.signal_at:
+                    host.send_signal(signal.Signals[f"SIG{options.signal}"])
                 os.write(line, replies)
                 if options.signal and handler.count == options.drop:
                     host.send_signal(signal.Signals[f"SIG{options.signal}"])
