@@ -156,8 +156,8 @@ pub fn Sent.confirm(take self) -> Arm fails Stopped {
   }
 
   var sent = self
-  floor: Millimeters? = if sent.command is :move_xy(_, _) { sent.deck.safe_z } else { none }
-  actual = sent.link.await_acknowledgement(floor) catch cause { fail sent.abort(cause) }
+  safe_z: Millimeters? = if sent.command is :move_xy(_, _) { sent.deck.safe_z } else { none }
+  actual = sent.link.await_acknowledgement(safe_z) catch cause { fail sent.abort(cause) }
   if sent.deck.axis_off_target(sent.target, actual) is some(axis) {
     miss = OffTarget { axis, target: sent.target, actual }
     fail sent.abort(:off_target(miss))

@@ -65,8 +65,8 @@ internal fn Piece.bottom_of(self, cell: Cell) -> Position {
   Position { x: @a1.x + @spacing.x * cell.column, y: @a1.y + @spacing.y * cell.row, z: @floor }
 }
 
-// Whether the position is within the box in X and Y.
-internal fn Piece.is_under(self, position: Position) -> Bool {
+// Whether the position is within the box in X and Y, at any height and with no tolerance.
+internal fn Piece.box_surrounds(self, position: Position) -> Bool {
   @min.x <= position.x <= @max.x and @min.y <= position.y <= @max.y
 }
 
@@ -223,7 +223,7 @@ internal proof fn openings_are_apart(
   b: Cell,
 ) {
   require piece.has_walls(), margin >= 0, piece.is_within(a, position, margin)
-  claim piece.is_under(position)
+  claim piece.box_surrounds(position)
   claim if piece.is_within(b, position, margin) { a == b }
 }
 

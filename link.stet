@@ -46,8 +46,8 @@ pub fn Link.transmit(edit self, command: Command) fails Cause {
 
 // Waits until the handler acknowledges the latest command, and returns where it says the arm is.
 // Position reports don't extend the time limit, so a handler that never arrives can't hang a run.
-// One that's below `floor` ends the wait at once.
-pub fn Link.await_acknowledgement(edit self, floor: Millimeters? = none) -> Position fails Cause {
+// If X and Y are moving, give the safe height: a report from below it ends the wait at once.
+pub fn Link.await_acknowledgement(edit self, safe_z: Millimeters? = none) -> Position fails Cause {
   claim if succeeds {
     last FrameReader.next returned some(frame)
       and Reply.decode(frame) == Reply { sequence: old @sequence, message: :acknowledged(result) }
@@ -74,7 +74,7 @@ pub fn Link.await_acknowledgement(edit self, floor: Millimeters? = none) -> Posi
     match message_in(frame, old @sequence) {
       some(:acknowledged(position)) => succeeds and result == position
       some(:rejected(rejection)) => fails :rejected(rejection)
-      some(:position(position)) => if is_below(position, floor) { fails :low_travel(position) }
+      some(:position(position)) => if is_below(position, safe_z) { fails :low_travel(position) }
       none => true
     }
   }
@@ -89,7 +89,7 @@ pub fn Link.await_acknowledgement(edit self, floor: Millimeters? = none) -> Posi
   claim if fails :low_travel(position) {
     last FrameReader.next returned frame
       and message_in(frame, old @sequence) == :position(position)
-      and is_below(position, floor)
+      and is_below(position, safe_z)
   }
 
   // The line is only read while there's time left, by a fresh look at the clock, and the wait
@@ -127,7 +127,7 @@ pub fn Link.await_acknowledgement(edit self, floor: Millimeters? = none) -> Posi
     match reply.message {
       :position(position) => {
         @last_seen = position
-        if floor is some(lowest) and position.z < lowest { fail :low_travel(position) }
+        if safe_z is some(height) and position.z < height { fail :low_travel(position) }
       }
       :rejected(rejection) => fail :rejected(rejection)
       :acknowledged(position) => {
@@ -169,8 +169,8 @@ pub spec fn message_in(frame: List<u8>?, sequence: u32) -> Message? {
   if reply.sequence == sequence { reply.message } else { none }
 }
 
-spec fn is_below(position: Position, floor: Millimeters?) -> Bool {
-  floor is some(lowest) and position.z < lowest
+spec fn is_below(position: Position, safe_z: Millimeters?) -> Bool {
+  safe_z is some(height) and position.z < height
 }
 
 // The time is counted from the wait's first look at the clock.

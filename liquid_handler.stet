@@ -241,7 +241,7 @@ pub fn Handler.move_to(edit self, target: Position) fails OutsideDeck | Refused 
   }
 
   // The move is taken once, and nothing else is sent.
-  claim before Handler.perform(_, step) { step == :move_to(target) }
+  claim before Handler.perform(_, action) { action == :move_to(target) }
   claim Handler.perform.calls.size <= 1
   claim if succeeds { Handler.perform returned _ }
   claim never uses Link.transmit except [Handler.perform]
@@ -317,7 +317,7 @@ pub fn Handler.dispense(edit self, volume: Microliters) fails NoMoveYet | Refuse
     uses Serial, Clock, tasks {
   claim (fails NoMoveYet) == (old @stop is none and old @steps_done == 0)
   claim if fails NoMoveYet { Serial.write never called }
-  claim before Link.transmit(_, command) { command == (old self).dispense_of(volume) }
+  claim before Link.transmit(_, command) { command == dispense_of(old @worktable, volume) }
   claim Serial.write.calls.size <= 1
   claim if succeeds { Serial.write called }
   claim @steps_done == old @steps_done + if succeeds { 1 } else { 0 }
@@ -560,19 +560,10 @@ fn check_without_layout(action: Action) fails Reason {
   if action is :air_gap(_) { fail :not_at_well(none) }
 }
 
-// Returns what the handler has to dispense for that much liquid to come out.
-fn Handler.with_air(self, liquid: Microliters) -> Microliters {
-  proved require @layout_allows(:dispense(liquid))
-
-  claim Command.dispense(result) == @dispense_of(liquid)
-
-  liquid + (@worktable?.air_with(liquid) else 0)
-}
-
-fn Handler.perform(edit self, step: Action) fails Stopped {
-  proved require is_allowed(@deck, step)
-  proved require step is :move_to(_) or @steps_done > 0
-  proved require @layout_allows(step)
+fn Handler.perform(edit self, action: Action) fails Stopped {
+  proved require is_allowed(@deck, action)
+  proved require action is :move_to(_) or @steps_done > 0
+  proved require @layout_allows(action)
 
   claim before Link.transmit(_, command) { may_transmit(old @deck, command) }
   claim before Arm.send(arm, _) { may_send(old @deck, old @position(), arm) }
@@ -594,42 +585,42 @@ fn Handler.perform(edit self, step: Action) fails Stopped {
 
   // The report names the last command, and gives the counted air and any that it may have drawn.
   claim if old @stop is none and @stop is some(report) {
-    report.command == (old self).commands_for(step).get(Link.transmit.calls.size - 1)
+    report.command == (old self).commands_for(action).get(Link.transmit.calls.size - 1)
       and report.air
         == (old self).counted_air()
-          + if step is :air_gap(volume) and @is_in_doubt() { volume } else { 0 }
+          + if action is :air_gap(volume) and @is_in_doubt() { volume } else { 0 }
   }
 
   // What's sent is what was asked for, and liquid is never moved twice.
   claim before Link.transmit(_, command) {
-    match step {
+    match action {
       :move_to(target) => command is :move_z(_) or command == :move_xy(target.x, target.y)
       :aspirate(volume) => command == :aspirate(volume)
-      :dispense(volume) => command == (old self).dispense_of(volume)
+      :dispense(volume) => command == dispense_of(old @worktable, volume)
       :air_gap(volume) => command is :move_z(_) or command == :aspirate(volume)
     }
   }
 
   claim before Link.transmit(_, command) {
-    if step is :air_gap(_) and command is :aspirate(_) {
+    if action is :air_gap(_) and command is :aspirate(_) {
       last Link.await_acknowledgement returned actual and actual.z >= old @deck.safe_z
     }
   }
 
-  claim if step is :aspirate(_) | :dispense(_) { Serial.write.calls.size <= 1 }
+  claim if action is :aspirate(_) | :dispense(_) { Serial.write.calls.size <= 1 }
   claim if succeeds { Serial.write called }
 
-  // The step's commands go out once each and in order. Success means that all were acknowledged.
+  // The action's commands go out once each and in order. Success means that all were acknowledged.
   claim before Link.transmit(_, command) {
-    command == (old self).commands_for(step).get(Link.transmit.calls.size)
+    command == (old self).commands_for(action).get(Link.transmit.calls.size)
   }
 
   claim if succeeds {
-    Link.transmit.calls.size == (old self).commands_for(step).size and is_at_rest()
+    Link.transmit.calls.size == (old self).commands_for(action).size and is_at_rest()
   }
 
   claim if succeeds {
-    @arm?.target == match step {
+    @arm?.target == match action {
       :move_to(target) => target
       :air_gap(_) => (old @arm?.target).map(from => @deck.lifted(from))
       :aspirate(_) | :dispense(_) => old @arm?.target
@@ -645,50 +636,59 @@ fn Handler.perform(edit self, step: Action) fails Stopped {
     last Link.await_acknowledgement returned actual and @position() == actual
   }
 
-  // A step is counted in the volumes once it's confirmed, and not otherwise.
+  // An action is counted in the volumes once it's confirmed, and not otherwise.
   claim if succeeds {
-    @has_counted(old @worktable, [step])
+    @has_counted(old @worktable, [action])
   } else {
     identical(@worktable, old @worktable)
   }
 
   claim @total() == (old self).total()
 
-  stroke: Action = if step is :dispense(volume) { :dispense(@with_air(volume)) } else { step }
   arm = @arm.take() else fail (@stop else panic("a run without an arm has stopped"))
-  @arm = carry_out(arm, stroke) catch stopped {
-    report = Stopped { ..stopped, air: most_air(@worktable, step, stopped) }
+  @arm = carry_out(arm, action, @worktable) catch stopped {
+    report = Stopped { ..stopped, air: most_air(@worktable, action, stopped) }
     @stop = report
     fail report
   }
 
   @steps_done += 1
-  if edit @worktable is some(table) { table.record(step) }
+  if edit @worktable is some(table) { table.record(action) }
 }
 
-// Returns the most air that the tip may hold if the run stops in this step. A dispense that wasn't
-// confirmed may have pushed none out.
-fn most_air(worktable: Worktable?, step: Action, stopped: Stopped) -> Volume {
-  proved require if worktable is some(table) { table.allows(step) }
+// Returns the most air that the tip may hold if the run stops in this action. A dispense that
+// wasn't confirmed may have pushed none out.
+fn most_air(worktable: Worktable?, action: Action, stopped: Stopped) -> Volume {
+  proved require if worktable is some(table) { table.allows(action) }
 
   table = worktable else return 0
-  drawn = if step is :air_gap(volume) and stopped.may_have_moved_liquid() { volume } else { 0 }
+  drawn = if action is :air_gap(volume) and stopped.may_have_moved_liquid() { volume } else { 0 }
   table.air_in_tip() + drawn
 }
 
-fn carry_out(take arm: Arm, step: Action) -> Arm fails Stopped {
-  proved require is_allowed(arm.deck, step)
-  proved require step is :move_to(_) or arm.deck.allows(arm.target)
+fn carry_out(take arm: Arm, action: Action, worktable: Worktable?) -> Arm fails Stopped {
+  proved require is_allowed(arm.deck, action)
+  proved require action is :move_to(_) or arm.deck.allows(arm.target)
+  proved require if worktable is some(table) { table.allows(action) }
 
-  match step {
+  match action {
     :move_to(target) => travel(arm, target)
     :aspirate(volume) => arm.send(:aspirate(volume)).confirm()
-    :dispense(volume) => arm.send(:dispense(volume)).confirm()
+    :dispense(liquid) => arm.send(dispense_command(worktable, liquid)).confirm()
     :air_gap(volume) => {
       above = arm.deck.lifted(arm.target)
       travel(arm, above).send(:aspirate(volume)).confirm()
     }
   }
+}
+
+// The handler can't tell air from liquid, so it's told to dispense both.
+fn dispense_command(worktable: Worktable?, liquid: Microliters) -> Command {
+  proved require if worktable is some(table) { table.allows(:dispense(liquid)) }
+
+  claim result == dispense_of(worktable, liquid)
+
+  :dispense(liquid + (worktable?.air_pushed_by(liquid) else 0))
 }
 
 fn check_target(deck: Deck, target: Position) fails OutsideDeck {
@@ -711,21 +711,25 @@ fn travel(take start: Arm, target: Position) -> Arm fails Stopped {
   arm.send(:move_z(target.z)).confirm()
 }
 
-// The commands that a step takes, from wherever the arm was last told to be.
-spec fn Handler.commands_for(self, step: Action) -> [Command] {
+// The commands that an action takes, from wherever the arm was last told to be.
+spec fn Handler.commands_for(self, action: Action) -> [Command] {
   from = @arm?.target else return []
-  match step {
+  match action {
     :move_to(to) if to.x == from.x and to.y == from.y => [:move_z(to.z)]
     :move_to(to) => [:move_z(@deck.travel_height(from.z)), :move_xy(to.x, to.y), :move_z(to.z)]
     :aspirate(volume) => [:aspirate(volume)]
-    :dispense(volume) => if @dispense_of(volume) is some(command) { [command] } else { [] }
+    :dispense(liquid) => if dispense_of(@worktable, liquid) is some(command) {
+      [command]
+    } else {
+      []
+    }
     :air_gap(volume) => [:move_z(@deck.travel_height(from.z)), :aspirate(volume)]
   }
 }
 
 // The command for that much liquid and the air that it pushes out, if a frame can hold them.
-spec fn Handler.dispense_of(self, liquid: Microliters) -> Command? {
-  table = @worktable else return :dispense(liquid)
+spec fn dispense_of(worktable: Worktable?, liquid: Microliters) -> Command? {
+  table = worktable else return :dispense(liquid)
   nanoliters = liquid.units + table.air_pushed_after([], liquid)
   if 0 <= nanoliters <= 2_147_483_647 { :dispense(Microliters.units(nanoliters)) } else { none }
 }
@@ -778,8 +782,8 @@ spec fn is_at_rest() -> Bool {
   is_idle() and not (last Link.transmit(_, command) returned _ and command is :move_xy(_, _))
 }
 
-spec fn is_allowed(deck: Deck, step: Action) -> Bool {
-  if step is :move_to(target) { deck.allows(target) } else { true }
+spec fn is_allowed(deck: Deck, action: Action) -> Bool {
+  if action is :move_to(target) { deck.allows(target) } else { true }
 }
 
 // The action that a step asks for, or none if it names a well that isn't known, or a height that no

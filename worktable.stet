@@ -6,7 +6,7 @@ import ./labware { Cell, Piece, openings_are_apart }
 import ./layout { BadLayout, Layout, check_layout }
 import ./refusal { Reason, Site }
 
-// A step whose well, if it named one, has been looked up.
+// A step whose well, if it named one, has been looked up. A dispense's volume is its liquid alone.
 pub type Action =
   | move_to(Position)
   | aspirate(Microliters)
@@ -133,7 +133,7 @@ pub fn Worktable.air_in_tip(self) -> Volume {
 
 // Returns the air that a dispense of that much liquid pushes out. That's all of it, unless liquid
 // was drawn after an air gap.
-pub fn Worktable.air_with(self, liquid: Microliters) -> Volume {
+pub fn Worktable.air_pushed_by(self, liquid: Microliters) -> Volume {
   proved require liquid <= @pipette
 
   claim result.units == @air_pushed_after([], liquid)
@@ -165,7 +165,7 @@ fn well_at(pieces: [Piece], deck: Deck, tip: Position?) -> Well? {
   claim never panics
 
   position = try tip
-  index = try pieces.find_where(piece => piece.is_under(position))
+  index = try pieces.find_where(piece => piece.box_surrounds(position))
   Well { piece: index, cell: try pieces[index].cell_around(position, deck.tolerance) }
 }
 
@@ -234,7 +234,7 @@ fn Worktable.check_dispense(self, volume: Microliters) fails Reason {
   if volume > room { fail :overfills(:well, @site(well), volume, room) }
   if volume > @pipette { fail :overdraws(:pipette, @site(well), volume, @pipette) }
 
-  air = @air_with(volume)
+  air = @air_pushed_by(volume)
   if Microliters.of(volume + air) is none { fail :beyond_one_command(@site(well), volume, air) }
 }
 
@@ -256,7 +256,7 @@ fn Worktable.site(self, well: Well) -> Site {
 
 fn Worktable.site_at_tip(self) -> Site? {
   tip = try @tip
-  site_of(try @layout.pieces.first_where(piece => piece.is_under(tip)), tip)
+  site_of(try @layout.pieces.first_where(piece => piece.box_surrounds(tip)), tip)
 }
 
 fn site_of(piece: Piece, position: Position) -> Site {

@@ -80,7 +80,7 @@ table Slip | mm: Millimeters {
   too_far  | -0.101
 }
 
-type Action =
+type Event =
   | move(Across, Across, Height)
   | aspirate
   | dispense
@@ -92,10 +92,10 @@ type Action =
   | noise(List<u8>)
   | reconnect
 
-test "the rules hold for a script that ignores every failure" (actions: List<Action>) {
+test "the rules hold for a script that ignores every failure" (events: List<Event>) {
   var handler = liquid_handler.connect(bench, timeout: 200ms)
-  for action in actions {
-    match action {
+  for event in events {
+    match event {
       :move(x, y, z) => handler.move_to(at(x.mm, y.mm, z.mm)) catch _ {}
       :aspirate => handler.aspirate(400) catch _ {}
       :dispense => handler.dispense(100) catch _ {}
