@@ -253,9 +253,9 @@ pub fn Handler.move_to(edit self, target: Position) fails OutsideDeck | Refused 
       and not (old self).layout_allows(:move_to(target)))
   claim @has_counted(old @worktable, if succeeds { [:move_to(target)] } else { [] })
 
-  if @stop is some(stopped) { fail stopped }
+  @check_not_stopped()
   check_target(@deck, target)
-  @check_layout_allows(:move_to(target))
+  check_layout_allows(@worktable, :move_to(target))
   @perform(:move_to(target))
 }
 
@@ -286,9 +286,10 @@ pub fn Handler.move_to_well(edit self, piece: Str, well: Str, height: Millimeter
     if succeeds and place is some(target) { [:move_to(target)] } else { [] },
   )
 
-  if @stop is some(stopped) { fail stopped }
-  target = @target_in(piece, well, height) catch Reason(reason) { fail Refused { reason } }
-  @move_to(target)
+  @check_not_stopped()
+  bottom = @bottom_of(piece, well)
+  check_target_above(@deck, bottom, height)
+  @move_to(raised(bottom, height))
 }
 
 // Draws liquid where the latest move left the tip.
@@ -306,8 +307,9 @@ pub fn Handler.aspirate(edit self, volume: Microliters) fails NoMoveYet | Refuse
       and not (old self).layout_allows(:aspirate(volume)))
   claim @has_counted(old @worktable, if succeeds { [:aspirate(volume)] } else { [] })
 
+  @check_not_stopped()
   @check_has_moved()
-  @check_layout_allows(:aspirate(volume))
+  check_layout_allows(@worktable, :aspirate(volume))
   @perform(:aspirate(volume))
 }
 
@@ -327,8 +329,9 @@ pub fn Handler.dispense(edit self, volume: Microliters) fails NoMoveYet | Refuse
       and not (old self).layout_allows(:dispense(volume)))
   claim @has_counted(old @worktable, if succeeds { [:dispense(volume)] } else { [] })
 
+  @check_not_stopped()
   @check_has_moved()
-  @check_layout_allows(:dispense(volume))
+  check_layout_allows(@worktable, :dispense(volume))
   @perform(:dispense(volume))
 }
 
@@ -362,8 +365,9 @@ pub fn Handler.air_gap(edit self, volume: Microliters) fails NoMoveYet | Refused
     }
   }
 
+  @check_not_stopped()
   @check_has_moved()
-  @check_layout_allows(:air_gap(volume))
+  check_layout_allows(@worktable, :air_gap(volume))
   @perform(:air_gap(volume))
 }
 
@@ -415,13 +419,8 @@ pub fn Handler.run(edit self, steps: [Step]) fails OutsideDeck | NoMoveYet | Ref
     == old @steps_done + Handler.perform.calls.size - if Handler.perform failed { 1 } else { 0 }
   claim @has_counted(old @worktable, (old self).meanings_of(steps)[..@steps_done - old @steps_done])
 
-  if @stop is some(stopped) { fail stopped }
-
-  // Every target is held to the deck's limits first. An unknown well is refused later, in its turn.
-  for step in steps {
-    _ = @action_for(step) catch Reason(_) { continue }
-  }
-
+  @check_not_stopped()
+  for step in steps { @check_within_deck(step) }
   if steps.first() is some(:aspirate(_) | :dispense(_) | :air_gap(_)) { @check_has_moved() }
 
   actions = @plan(steps)
@@ -453,10 +452,8 @@ pub fn Handler.run(edit self, steps: [Step]) fails OutsideDeck | NoMoveYet | Ref
 
 // Returns what each step comes to, or refuses the first that doesn't fit the layout. The steps are
 // tried out on a copy, so that each meets what the earlier ones would leave.
-fn Handler.plan(self, steps: [Step]) -> List<Action> fails OutsideDeck | Refused {
-  claim if fails OutsideDeck(_) {
-    any step in steps { @is_outside(step) }
-  }
+fn Handler.plan(self, steps: [Step]) -> List<Action> fails Refused {
+  proved require every step in steps { not @is_outside(step) }
 
   claim if fails Refused(refusal) {
     refusal.step is some(number) and @is_first_at_fault(steps, number)
@@ -485,79 +482,107 @@ fn Handler.plan(self, steps: [Step]) -> List<Action> fails OutsideDeck | Refused
 
     {
       action = @action_for(step)
+      proof if @worktable is some(start) and trial is some(now) {
+        judges_alike(start, actions, now, action)
+      }
+
+      check_layout_allows(trial, action)
       if edit trial is some(table) {
         spec earlier = table
-        proof if @worktable is some(start) { judges_alike(start, actions, table, action) }
-        table.check(action)
         table.record(action)
         proof if @worktable is some(start) { follows_on(start, actions, earlier, action, table) }
-      } else {
-        check_without_layout(action)
       }
 
       actions.push(action)
-    } catch Reason(reason) {
-      fail Refused { step: index + 1, reason }
+    } catch refused {
+      fail Refused { ..refused, step: index + 1 }
     }
   }
 
   actions
 }
 
-// Looks up a step's well, if it names one, and holds its target to the deck's limits.
-fn Handler.action_for(self, step: Step) -> Action fails OutsideDeck | Reason {
-  claim (fails OutsideDeck) == @is_outside(step)
+// Looks up a step's well, if it names one.
+fn Handler.action_for(self, step: Step) -> Action fails Refused {
+  proved require not @is_outside(step)
+
   claim if succeeds { result == @meaning_of(step) and is_allowed(@deck, result) }
-  claim if fails Reason(_) { @meaning_of(step) is none }
-  claim if fails OutsideDeck(refusal) and @meaning_of(step) is some(action) {
-    action == :move_to(refusal.target) and is_accurate(refusal, @deck)
-  }
+  claim if fails { @meaning_of(step) is none }
 
   match step {
-    :move_to(target) => {
-      check_target(@deck, target)
-      :move_to(target)
-    }
-    :move_to_well(piece, well) => :move_to(@target_in(piece, well, default_height))
-    :move_to_well_at(piece, well, height) => :move_to(@target_in(piece, well, height))
+    :move_to(target) => :move_to(target)
+    :move_to_well(piece, well) => :move_to(raised(@bottom_of(piece, well), default_height))
+    :move_to_well_at(piece, well, height) => :move_to(raised(@bottom_of(piece, well), height))
     :aspirate(volume) => :aspirate(volume)
     :dispense(volume) => :dispense(volume)
     :air_gap(volume) => :air_gap(volume)
   }
 }
 
-fn Handler.target_in(self, piece: Str, well: Str, height: Millimeters) -> Position
-    fails OutsideDeck | Reason {
-  bottom = @worktable?.bottom_of(piece, well) else fail Reason.unknown_well(piece, well)
+fn Handler.bottom_of(self, piece: Str, well: Str) -> Position fails Refused {
+  @worktable?.bottom_of(piece, well) else fail Refused { reason: :unknown_well(piece, well) }
+}
 
-  // A Z that's beyond a frame's range is outside any deck, and its refusal shows the range's end.
-  z = bottom.z + height
-  target = Position { ..bottom, z: z.clamp(-2_147_483.648, 2_147_483.647) }
-  check_target(@deck, target)
-  if target.z != z {
-    fail OutsideDeck { target, axis: :z, min: @deck.min.z, max: @deck.max.z }
+fn raised(bottom: Position, height: Millimeters) -> Position {
+  proved require Millimeters.of(bottom.z + height) is not none
+
+  Position { ..bottom, z: bottom.z + height }
+}
+
+fn Handler.check_not_stopped(self) fails Stopped {
+  if @stop is some(stopped) { fail stopped }
+}
+
+// Holds a step's target, if it has one, to the deck's limits.
+fn Handler.check_within_deck(self, step: Step) fails OutsideDeck {
+  claim fails == @is_outside(step)
+  claim if fails OutsideDeck(refusal) and @meaning_of(step) is some(action) {
+    action == :move_to(refusal.target) and is_accurate(refusal, @deck)
   }
 
-  target
+  match step {
+    :move_to(target) => check_target(@deck, target)
+    :move_to_well(piece, well) => @check_well_within_deck(piece, well, default_height)
+    :move_to_well_at(piece, well, height) => @check_well_within_deck(piece, well, height)
+    :aspirate(_) | :dispense(_) | :air_gap(_) => {}
+  }
+}
+
+// An unknown well has no target. It's refused later, in its turn.
+fn Handler.check_well_within_deck(self, piece: Str, well: Str, height: Millimeters)
+    fails OutsideDeck {
+  bottom = @worktable?.bottom_of(piece, well) else return
+  check_target_above(@deck, bottom, height)
+}
+
+// A Z that's beyond a frame's range is outside any deck, and its refusal shows the range's end.
+fn check_target_above(deck: Deck, bottom: Position, height: Millimeters) fails OutsideDeck {
+  z = bottom.z + height
+  target = Position { ..bottom, z: z.clamp(-2_147_483.648, 2_147_483.647) }
+  check_target(deck, target)
+  if target.z != z {
+    fail OutsideDeck { target, axis: :z, min: deck.min.z, max: deck.max.z }
+  }
+}
+
+fn check_target(deck: Deck, target: Position) fails OutsideDeck {
+  if deck.axis_outside(target) is some(axis) {
+    fail OutsideDeck { target, axis, min: deck.min.along(axis), max: deck.max.along(axis) }
+  }
 }
 
 // A run's first step has to be a move, so one has been confirmed if any step has.
-fn Handler.check_has_moved(self) fails NoMoveYet | Stopped {
-  if @stop is some(stopped) { fail stopped }
+fn Handler.check_has_moved(self) fails NoMoveYet {
   if @steps_done == 0 { fail NoMoveYet {} }
 }
 
-fn Handler.check_layout_allows(self, action: Action) fails Refused {
-  {
-    if @worktable is some(table) { table.check(action) } else { check_without_layout(action) }
-  } catch reason {
-    fail Refused { reason }
+// With no layout, liquid moves at any target, but an air gap needs a well, and none is known.
+fn check_layout_allows(worktable: Worktable?, action: Action) fails Refused {
+  if worktable is some(table) {
+    table.check(action) catch reason { fail Refused { reason } }
+  } else if action is :air_gap(_) {
+    fail Refused { reason: :not_at_well(none) }
   }
-}
-
-// Liquid moves at any target, but an air gap needs a well, and none is known.
-fn check_without_layout(action: Action) fails Reason {
-  if action is :air_gap(_) { fail :not_at_well(none) }
 }
 
 fn Handler.perform(edit self, action: Action) fails Stopped {
@@ -689,12 +714,6 @@ fn dispense_command(worktable: Worktable?, liquid: Microliters) -> Command {
   claim result == dispense_of(worktable, liquid)
 
   :dispense(liquid + (worktable?.air_pushed_by(liquid) else 0))
-}
-
-fn check_target(deck: Deck, target: Position) fails OutsideDeck {
-  if deck.axis_outside(target) is some(axis) {
-    fail OutsideDeck { target, axis, min: deck.min.along(axis), max: deck.max.along(axis) }
-  }
 }
 
 fn travel(take start: Arm, target: Position) -> Arm fails Stopped {
