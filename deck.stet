@@ -7,6 +7,10 @@ must only panic explicitly
 // A length to the micrometer. The range is that of a frame's 32-bit field.
 pub type Millimeters = Decimal(3) where -2_147_483.648 <= it <= 2_147_483.647
 
+// The two ends of that range.
+internal const least_length = Millimeters.units(i32.min_value())
+internal const greatest_length = Millimeters.units(i32.max_value())
+
 // What a well or a pipette holds, in microliters, to the nanoliter.
 pub type Volume = Decimal(3) where it >= 0
 

@@ -9,13 +9,14 @@ pub module
 must only panic explicitly
 
 import ./arm { Arm, Sent, is_within_limits }
-import ./deck
+import ./deck { greatest_length, least_length }
 import ./labware
 import ./layout
 import ./link { Link, is_idle }
 import ./protocol { Command }
 import ./refusal { Reason }
 import ./report
+import ./wire_format { field_limit }
 import ./worktable { Action, Well, Worktable, follows_on, judges_alike }
 
 pub type Millimeters = deck.Millimeters
@@ -558,7 +559,7 @@ fn Handler.check_well_within_deck(self, piece: Str, well: Str, height: Millimete
 // A Z that's beyond a frame's range is outside any deck, and its refusal shows the range's end.
 fn check_target_above(deck: Deck, bottom: Position, height: Millimeters) fails OutsideDeck {
   z = bottom.z + height
-  target = Position { ..bottom, z: z.clamp(-2_147_483.648, 2_147_483.647) }
+  target = Position { ..bottom, z: z.clamp(least_length, greatest_length) }
   check_target(deck, target)
   if target.z != z {
     fail OutsideDeck { target, axis: :z, min: deck.min.z, max: deck.max.z }
@@ -750,7 +751,7 @@ spec fn Handler.commands_for(self, action: Action) -> [Command] {
 spec fn dispense_of(worktable: Worktable?, liquid: Microliters) -> Command? {
   table = worktable else return :dispense(liquid)
   nanoliters = liquid.units + table.air_pushed_after([], liquid)
-  if 0 <= nanoliters <= 2_147_483_647 { :dispense(Microliters.units(nanoliters)) } else { none }
+  if 0 <= nanoliters <= field_limit { :dispense(Microliters.units(nanoliters)) } else { none }
 }
 
 // What proved.stet claims of a whole run, for the commands of one call. It keeps that proof quick.

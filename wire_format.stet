@@ -1,9 +1,12 @@
-// PROTOCOL.md's tables, written out for protocol.stet's claims. A round trip can't catch a mistake
+// PROTOCOL.md's tables, written out for the claims on frames. A round trip can't catch a mistake
 // that's made in both directions, so this shares no constant or helper with the code that it
 // judges.
 
 import crc
 import ./protocol { Reply, Request }
+
+// The most micrometers or nanoliters that one of a frame's fields can hold.
+pub const field_limit = 0x7fff_ffff
 
 pub spec fn is_request_frame(bytes: [u8], request: Request) -> Bool {
   sequence = request.sequence

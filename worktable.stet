@@ -5,6 +5,7 @@ import ./deck { Deck, Microliters, Position, Volume }
 import ./labware { Cell, Piece, openings_are_apart }
 import ./layout { BadLayout, Layout, check_layout }
 import ./refusal { Reason, Site }
+import ./wire_format { field_limit }
 
 // A step whose well, if it named one, has been looked up. A dispense's volume is its liquid alone.
 pub type Action =
@@ -321,7 +322,7 @@ pub spec fn Worktable.allows_after(self, done: [Action], action: Action) -> Bool
     and 0 <= liquid
     and liquid + air <= @layout.pipette_capacity.units
     and if action is :dispense(volume) {
-      volume.units + @air_pushed_after(done, volume) <= 2_147_483_647
+      volume.units + @air_pushed_after(done, volume) <= field_limit
     }
 }
 
