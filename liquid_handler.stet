@@ -296,62 +296,29 @@ pub fn Handler.move_to_well(edit self, piece: Str, well: Str, height: Millimeter
 // Draws liquid where the latest move left the tip.
 pub fn Handler.aspirate(edit self, volume: Microliters) fails NoMoveYet | Refused | Stopped
     uses Serial, Clock, tasks {
-  claim (fails NoMoveYet) == (old @stop is none and old @steps_done == 0)
-  claim if fails NoMoveYet { Serial.write never called }
+  claim @has_used_pipette(old self, :aspirate(volume), succeeds, fails NoMoveYet, fails Refused)
   claim before Link.transmit(_, command) { command == :aspirate(volume) }
-  claim Serial.write.calls.size <= 1
-  claim if succeeds { Serial.write called }
-  claim @steps_done == old @steps_done + if succeeds { 1 } else { 0 }
-  claim (fails Refused)
-    == (old @stop is none
-      and old @steps_done > 0
-      and not (old self).layout_allows(:aspirate(volume)))
-  claim @has_counted(old @worktable, if succeeds { [:aspirate(volume)] } else { [] })
 
-  @check_not_stopped()
-  @check_has_moved()
-  check_layout_allows(@worktable, :aspirate(volume))
-  @perform(:aspirate(volume))
+  @use_pipette(:aspirate(volume))
 }
 
 // Releases liquid where the latest move left the tip. The same command pushes out any air that's
 // ahead of it.
 pub fn Handler.dispense(edit self, volume: Microliters) fails NoMoveYet | Refused | Stopped
     uses Serial, Clock, tasks {
-  claim (fails NoMoveYet) == (old @stop is none and old @steps_done == 0)
-  claim if fails NoMoveYet { Serial.write never called }
+  claim @has_used_pipette(old self, :dispense(volume), succeeds, fails NoMoveYet, fails Refused)
   claim before Link.transmit(_, command) { command == dispense_of(old @worktable, volume) }
-  claim Serial.write.calls.size <= 1
-  claim if succeeds { Serial.write called }
-  claim @steps_done == old @steps_done + if succeeds { 1 } else { 0 }
-  claim (fails Refused)
-    == (old @stop is none
-      and old @steps_done > 0
-      and not (old self).layout_allows(:dispense(volume)))
-  claim @has_counted(old @worktable, if succeeds { [:dispense(volume)] } else { [] })
 
-  @check_not_stopped()
-  @check_has_moved()
-  check_layout_allows(@worktable, :dispense(volume))
-  @perform(:dispense(volume))
+  @use_pipette(:dispense(volume))
 }
 
 // Lifts the tip from a well to the travel height, and draws air there so that it doesn't drip.
 pub fn Handler.air_gap(edit self, volume: Microliters) fails NoMoveYet | Refused | Stopped
     uses Serial, Clock, tasks {
-  claim (fails NoMoveYet) == (old @stop is none and old @steps_done == 0)
-  claim if fails NoMoveYet { Serial.write never called }
+  claim @has_used_pipette(old self, :air_gap(volume), succeeds, fails NoMoveYet, fails Refused)
   claim before Link.transmit(_, command) {
     command == (old self).commands_for(:air_gap(volume)).get(Link.transmit.calls.size)
   }
-
-  claim if succeeds { Link.transmit.calls.size == 2 }
-  claim @steps_done == old @steps_done + if succeeds { 1 } else { 0 }
-  claim (fails Refused)
-    == (old @stop is none
-      and old @steps_done > 0
-      and not (old self).layout_allows(:air_gap(volume)))
-  claim @has_counted(old @worktable, if succeeds { [:air_gap(volume)] } else { [] })
 
   // Air is never counted as liquid.
   claim if old @worktable is some(start) and @worktable is some(now) {
@@ -366,10 +333,16 @@ pub fn Handler.air_gap(edit self, volume: Microliters) fails NoMoveYet | Refused
     }
   }
 
+  @use_pipette(:air_gap(volume))
+}
+
+fn Handler.use_pipette(edit self, action: Action) fails NoMoveYet | Refused | Stopped {
+  proved require action is not :move_to(_)
+
   @check_not_stopped()
   @check_has_moved()
-  check_layout_allows(@worktable, :air_gap(volume))
-  @perform(:air_gap(volume))
+  check_layout_allows(@worktable, action)
+  @perform(action)
 }
 
 // Takes the steps in order. The whole list is checked before the first step, so that a mistake near
@@ -729,6 +702,33 @@ fn travel(take start: Arm, target: Position) -> Arm fails Stopped {
   }
 
   arm.send(:move_z(target.z)).confirm()
+}
+
+// What `aspirate`, `dispense` and `air_gap` all claim. `earlier` is the run before the call, and
+// the last three say how the call ended.
+spec fn Handler.has_used_pipette(
+  self,
+  earlier: Handler,
+  action: Action,
+  is_done: Bool,
+  is_too_early: Bool,
+  is_refused: Bool,
+) -> Bool {
+  was_running = earlier.stop is none
+  is_refused_when_due = is_too_early == (was_running and earlier.steps_done == 0)
+    and is_refused == (was_running and earlier.steps_done > 0 and not earlier.layout_allows(action))
+    and if is_too_early { Serial.write never called }
+
+  is_sent_once = if action is :air_gap(_) {
+    not is_done or Link.transmit.calls.size == 2
+  } else {
+    Serial.write.calls.size <= 1 and if is_done { Serial.write called }
+  }
+
+  is_counted = @steps_done == earlier.steps_done + (if is_done { 1 } else { 0 })
+    and @has_counted(earlier.worktable, if is_done { [action] } else { [] })
+
+  is_refused_when_due and is_sent_once and is_counted
 }
 
 // The commands that an action takes, from wherever the arm was last told to be.
