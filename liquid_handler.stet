@@ -31,6 +31,8 @@ pub type Opening = labware.Opening
 pub type Piece = labware.Piece
 pub type Layout = layout.Layout
 pub type BadLayout = layout.BadLayout
+pub type OutsideDeck = refusal.OutsideDeck
+pub type NoMoveYet = refusal.NoMoveYet
 pub type Refused = refusal.Refused
 pub type Site = refusal.Site
 
@@ -45,25 +47,6 @@ pub port Serial {
   // Returns the bytes that have arrived, and waits if there are none. Running out of time is
   // normal here, and mustn't lose any bytes: the package looks at its own deadline and asks again.
   read() within 100ms -> received(List<u8>) | failed(Text)
-}
-
-// A target was refused, and nothing was sent. The handler can still be used.
-pub data OutsideDeck { target: Position, axis: Axis, min: Millimeters, max: Millimeters }
-
-pub OutsideDeck is Shown {
-  fn text(self) -> LogLine {
-    "The target {@target} is outside the deck: {@axis} has to be from {@min} to {@max}."
-  }
-}
-
-// An aspiration, a dispense or an air gap was refused, because this run hasn't yet had a move
-// confirmed. Nothing was sent, and the handler can still be used.
-pub data NoMoveYet {}
-
-pub NoMoveYet is Shown {
-  fn text(self) -> LogLine {
-    "This run hasn't moved the arm yet, so move to a position first, and then aspirate or dispense."
-  }
 }
 
 // Whatever is added later, it can reach the line only by way of an Arm's checks.

@@ -78,9 +78,6 @@ test "a refusal gives the limits of the first axis that's outside" {
   expect Serial.commands == [:hello] and handler.steps_done == 0
 }
 
-expect "{OutsideDeck { target: at(401, 2, 3), axis: :x, min: 0, max: 400 }}"
-  == "The target (401.000, 2.000, 3.000) is outside the deck: X has to be from 0.000 to 400.000."
-
 test "a lost acknowledgement stops the run for good, at any part of a move" {
   var handler = connect(bench)
   lost = each(0..3)

@@ -1,12 +1,32 @@
-// Why a step doesn't fit the layout, in words for the script's author.
+// Why a step was refused, in words for the script's author.
 
 pub module
 
 must only panic explicitly
 
-import ./deck { Microliters, Position, Volume }
+import ./deck { Axis, Microliters, Millimeters, Position, Volume }
 
-// Nothing was sent, no volume changed, and the handler can still be used.
+// A target was refused, and nothing was sent. The handler can still be used.
+pub data OutsideDeck { target: Position, axis: Axis, min: Millimeters, max: Millimeters }
+
+pub OutsideDeck is Shown {
+  fn text(self) -> LogLine {
+    "The target {@target} is outside the deck: {@axis} has to be from {@min} to {@max}."
+  }
+}
+
+// An aspiration, a dispense or an air gap was refused, because this run hasn't yet had a move
+// confirmed. Nothing was sent, and the handler can still be used.
+pub data NoMoveYet {}
+
+pub NoMoveYet is Shown {
+  fn text(self) -> LogLine {
+    "This run hasn't moved the arm yet, so move to a position first, and then aspirate or dispense."
+  }
+}
+
+// A step doesn't fit the layout. Nothing was sent, no volume changed, and the handler can still be
+// used.
 pub data Refused {
   step: Int? = none,  // its number in a list, counting from 1
   reason: Reason,

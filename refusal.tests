@@ -1,5 +1,11 @@
 import ./deck { at }
 
+expect "{OutsideDeck { target: at(401, 2, 3), axis: :x, min: 0, max: 400 }}"
+  == "The target (401.000, 2.000, 3.000) is outside the deck: X has to be from 0.000 to 400.000."
+
+expect "{NoMoveYet {}}"
+  == "This run hasn't moved the arm yet, so move to a position first, and then aspirate or dispense."
+
 const b3 = Site { piece: "plate", well: "B3" }
 
 fn sentence(reason: Reason) -> Text { "{Refused { reason }}" }

@@ -57,9 +57,6 @@ test "a run that stopped in its first move gives its report, and doesn't ask for
   expect handler.run([:aspirate(50)]) fails Stopped { command: :move_z(80.1), .. }
 }
 
-expect "{NoMoveYet {}}"
-  == "This run hasn't moved the arm yet, so move to a position first, and then aspirate or dispense."
-
 test "an arm that's parked high beside the deck isn't lowered there" {
   parked = each(
     at(-50, 0, 150),
