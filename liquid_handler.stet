@@ -8,6 +8,8 @@ pub module
 
 must only panic explicitly
 
+part handler/checks, handler/planning
+
 import ./arm { Arm, Sent, is_within_limits }
 import ./deck { greatest_length, least_length }
 import ./labware
@@ -407,141 +409,6 @@ pub fn Handler.run(edit self, steps: [Step]) fails OutsideDeck | NoMoveYet | Ref
   }
 }
 
-// Returns what each step comes to, or refuses the first that doesn't fit the layout. The steps are
-// tried out on a copy, so that each meets what the earlier ones would leave.
-fn Handler.plan(self, steps: [Step]) -> List<Action> fails Refused {
-  proved require every step in steps { not @is_outside(step) }
-
-  claim if fails Refused(refusal) {
-    refusal.step is some(number) and @is_first_at_fault(steps, number)
-  }
-
-  claim if succeeds {
-    result == @meanings_of(steps)
-      and result.size == steps.size
-      and every index, action in result {
-        action == @meaning_of(steps[index]) and is_allowed(@deck, action) and @fits(steps, index)
-      }
-      and if @worktable is some(table) { table.allows_all(result) }
-  }
-
-  var actions = List<Action>(), trial = copy @worktable
-  for index, step in steps {
-    invariant actions == @meanings_of(steps[..index]) and actions.size == index
-    invariant every at, action in actions {
-      action == @meaning_of(steps[at]) and is_allowed(@deck, action) and @fits(steps, at)
-    }
-
-    invariant (trial is none) == (@worktable is none)
-    invariant if @worktable is some(start) and trial is some(now) {
-      now.follows(start, actions) and start.allows_all(actions)
-    }
-
-    {
-      action = @action_for(step)
-      proof if @worktable is some(start) and trial is some(now) {
-        judges_alike(start, actions, now, action)
-      }
-
-      check_layout_allows(trial, action)
-      if edit trial is some(table) {
-        spec earlier = table
-        table.record(action)
-        proof if @worktable is some(start) { follows_on(start, actions, earlier, action, table) }
-      }
-
-      actions.push(action)
-    } catch refused {
-      fail Refused { ..refused, step: index + 1 }
-    }
-  }
-
-  actions
-}
-
-// Looks up a step's well, if it names one.
-fn Handler.action_for(self, step: Step) -> Action fails Refused {
-  proved require not @is_outside(step)
-
-  claim if succeeds { result == @meaning_of(step) and is_allowed(@deck, result) }
-  claim if fails { @meaning_of(step) is none }
-
-  match step {
-    :move_to(target) => :move_to(target)
-    :move_to_well(piece, well) => :move_to(raised(@bottom_of(piece, well), default_height))
-    :move_to_well_at(piece, well, height) => :move_to(raised(@bottom_of(piece, well), height))
-    :aspirate(volume) => :aspirate(volume)
-    :dispense(volume) => :dispense(volume)
-    :air_gap(volume) => :air_gap(volume)
-  }
-}
-
-fn Handler.bottom_of(self, piece: Str, well: Str) -> Position fails Refused {
-  @worktable?.bottom_of(piece, well) else fail Refused { reason: :unknown_well(piece, well) }
-}
-
-fn raised(bottom: Position, height: Millimeters) -> Position {
-  proved require Millimeters.of(bottom.z + height) is not none
-
-  Position { ..bottom, z: bottom.z + height }
-}
-
-fn Handler.check_not_stopped(self) fails Stopped {
-  if @stop is some(stopped) { fail stopped }
-}
-
-// Holds a step's target, if it has one, to the deck's limits.
-fn Handler.check_within_deck(self, step: Step) fails OutsideDeck {
-  claim fails == @is_outside(step)
-  claim if fails OutsideDeck(refusal) and @meaning_of(step) is some(action) {
-    action == :move_to(refusal.target) and is_accurate(refusal, @deck)
-  }
-
-  match step {
-    :move_to(target) => check_target(@deck, target)
-    :move_to_well(piece, well) => @check_well_within_deck(piece, well, default_height)
-    :move_to_well_at(piece, well, height) => @check_well_within_deck(piece, well, height)
-    :aspirate(_) | :dispense(_) | :air_gap(_) => {}
-  }
-}
-
-// An unknown well has no target. It's refused later, in its turn.
-fn Handler.check_well_within_deck(self, piece: Str, well: Str, height: Millimeters)
-    fails OutsideDeck {
-  bottom = @worktable?.bottom_of(piece, well) else return
-  check_target_above(@deck, bottom, height)
-}
-
-// A Z that's beyond a frame's range is outside any deck, and its refusal shows the range's end.
-fn check_target_above(deck: Deck, bottom: Position, height: Millimeters) fails OutsideDeck {
-  z = bottom.z + height
-  target = Position { ..bottom, z: z.clamp(least_length, greatest_length) }
-  check_target(deck, target)
-  if target.z != z {
-    fail OutsideDeck { target, axis: :z, min: deck.min.z, max: deck.max.z }
-  }
-}
-
-fn check_target(deck: Deck, target: Position) fails OutsideDeck {
-  if deck.axis_outside(target) is some(axis) {
-    fail OutsideDeck { target, axis, min: deck.min.along(axis), max: deck.max.along(axis) }
-  }
-}
-
-// A run's first step has to be a move, so one has been confirmed if any step has.
-fn Handler.check_has_moved(self) fails NoMoveYet {
-  if @steps_done == 0 { fail NoMoveYet {} }
-}
-
-// With no layout, liquid moves at any target, but an air gap needs a well, and none is known.
-fn check_layout_allows(worktable: Worktable?, action: Action) fails Refused {
-  if worktable is some(table) {
-    table.check(action) catch reason { fail Refused { reason } }
-  } else if action is :air_gap(_) {
-    fail Refused { reason: :not_at_well(none) }
-  }
-}
-
 fn Handler.perform(edit self, action: Action) fails Stopped {
   proved require is_allowed(@deck, action)
   proved require action is :move_to(_) or @steps_done > 0
@@ -785,48 +652,6 @@ spec fn is_at_rest() -> Bool {
   is_idle() and not (last Link.transmit(_, command) returned _ and command is :move_xy(_, _))
 }
 
-spec fn is_allowed(deck: Deck, action: Action) -> Bool {
-  if action is :move_to(target) { deck.allows(target) } else { true }
-}
-
-// The action that a step asks for, or none if it names a well that isn't known, or a height that no
-// position has.
-spec fn Handler.meaning_of(self, step: Step) -> Action? {
-  match step {
-    :move_to(target) => :move_to(target)
-    :move_to_well(piece, well) => :move_to(try @place_in(piece, well, 1))
-    :move_to_well_at(piece, well, height) => :move_to(try @place_in(piece, well, height))
-    :aspirate(volume) => :aspirate(volume)
-    :dispense(volume) => :dispense(volume)
-    :air_gap(volume) => :air_gap(volume)
-  }
-}
-
-spec fn Handler.meanings_of(self, steps: [Step]) -> [Action] {
-  steps.filter_map(step => @meaning_of(step))
-}
-
-// The step names no unknown well, and is allowed by what the earlier ones would leave.
-spec fn Handler.fits(self, steps: [Step], index: Int) -> Bool {
-  0 <= index < steps.size
-    and @meaning_of(steps[index]) is some(action)
-    and if @worktable is some(table) {
-      table.allows_after(@meanings_of(steps[..index]), action)
-    } else {
-      action is not :air_gap(_)
-    }
-}
-
-spec fn Handler.is_first_at_fault(self, steps: [Step], number: Int) -> Bool {
-  1 <= number <= steps.size
-    and not @fits(steps, number - 1)
-    and every index in 0..number - 1 { @fits(steps, index) }
-}
-
-spec fn Handler.layout_allows(self, action: Action) -> Bool {
-  if @worktable is some(table) { table.allows(action) } else { action is not :air_gap(_) }
-}
-
 // The volumes are what `earlier` comes to after those actions.
 spec fn Handler.has_counted(self, earlier: Worktable?, done: [Action]) -> Bool {
   if earlier is some(start) {
@@ -871,27 +696,6 @@ internal spec fn keeps_clear(
 internal spec fn Handler.layout(self) -> Layout? { @worktable?.layout.value }
 
 internal spec fn Handler.total(self) -> Int? { @worktable?.total() }
-
-spec fn Handler.place_in(self, piece: Str, well: Str, height: Millimeters) -> Position? {
-  bottom = try @worktable?.bottom_of(piece, well)
-  Position { ..bottom, z: try Millimeters.of(bottom.z + height) }
-}
-
-spec fn Handler.is_outside(self, step: Step) -> Bool {
-  if @meaning_of(step) is some(action) {
-    not is_allowed(@deck, action)
-  } else {
-    step is :move_to_well(piece, well) | :move_to_well_at(piece, well, _)
-      and @worktable?.bottom_of(piece, well) is not none
-  }
-}
-
-// The refusal names the first axis that's outside, and that axis's own limits.
-spec fn is_accurate(refusal: OutsideDeck, deck: Deck) -> Bool {
-  deck.axis_outside(refusal.target) == refusal.axis
-    and refusal.min == deck.min.along(refusal.axis)
-    and refusal.max == deck.max.along(refusal.axis)
-}
 
 // Where the script has put the arm, if it has, and the run hasn't stopped.
 internal spec fn Handler.destination(self) -> Position? {
