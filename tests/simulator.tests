@@ -1,6 +1,6 @@
 // Tests the simulated handler by itself, with frames that are written by hand.
 
-import sim
+import sim { Sim }
 import tasks
 import ../deck { Millimeters, Position, at }
 import ../liquid_handler { Serial }
@@ -171,6 +171,38 @@ test "a knock doesn't change an acknowledgement that's still to be read" {
   _ = tasks.sleep(Serial.lag + 1ms)
   Serial.offset = at(9, 0, 0)
   expect listen(1) == [:position(at(0, 0, 0)), :acknowledged(at(0, 0, 0))]
+}
+
+test "a knock moves the replies that are still to come, but not a position that was asked for" {
+  Serial.lag = 1500ms
+  _ = ask(1, :hello)
+  Serial.lag = 0s
+  Serial.report_position(at(0, 0, 7))
+  expect Serial.write(Request { sequence: 2, command: :move_z(50) }.encode()) is :written
+  Serial.offset = at(9, 0, 0)
+  expect listen(2) == [:position(at(9, 0, 0)), :position(at(0, 0, 7)), :acknowledged(at(9, 0, 50))]
+}
+
+// Notes when a write reaches it.
+type TimedLine { reached_ms: Int = 0 }
+
+TimedLine is Serial {
+  forward open, read
+
+  fn write(edit self, _bytes: [u8]) -> Serial.write {
+    @reached_ms = Sim.now()
+    :written
+  }
+}
+
+// The simulated handler times its reads by this, and lag.tests its knocks.
+test "a call takes 1 ms to reach the handler, and its answer 1 ms to come back" {
+  (start, start_ms) = (Clock.monotonic(), Sim.now())
+  with Serial = TimedLine {} {
+    expect Serial.write("x") is :written and Serial.reached_ms == start_ms + 1
+  }
+
+  expect Clock.monotonic() - start == 2ms
 }
 
 test "a restart loses the replies that were still to come" {
