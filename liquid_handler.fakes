@@ -40,28 +40,12 @@ pub shared type SimulatedHandler {
   waypoints: Map<Int, List<Position>> = Map(),  // by index in `commands`
   inbox: FrameReader = FrameReader.new(),
   outbox: Deque<Output> = Deque(),
-  noticed_offset: Position = origin,  // the one that the outbox allows for
-  noticed_ms: Int = 0,
+  last_look: Look = Look { at_ms: 0, offset: origin },
 }
 
 pub type Transfer = aspirated(Microliters, Position) | dispensed(Microliters, Position)
 
-// What will reach the host at a time on the simulator's clock.
-data Output { due_ms: Int, content: Content }
-
-type Content = bytes(List<u8>) | sighting(Sighting)
-
-// A reply that says where the arm is. A knock changes it until it's due.
-data Sighting { sequence: u32, position: Position, is_acknowledgement: Bool }
-
 const origin = Position { x: 0, y: 0, z: 0 }
-
-// This is under `Serial.read`'s time limit, so that a quiet read ends by itself. It's only just
-// under, since each read counts toward the number of waits that a test may make.
-const longest_read_ms = 90
-
-// The time that the simulator adds to each call, unless a test says otherwise.
-const between_reads_ms = 2
 
 // `held` is what the pipette starts with.
 pub fn SimulatedHandler.new(start: Position = origin, held: Microliters = 0) -> SimulatedHandler {
@@ -79,7 +63,7 @@ pub fn SimulatedHandler.drop_acknowledgement(edit self, after: Size = 0) {
 
 // Has the arm pass through a position during a command, and send a position report from there.
 // That's the next command, or the one that follows `after` more. If a move changes X or Y, its
-// second command is the travel.
+// second command is the travel. The report has just that position, even if the arm is knocked.
 pub fn SimulatedHandler.report_position(edit self, position: Position, after: Size = 0) {
   @waypoints.get_or_insert(@commands.size + after, []).push(position)
 }
@@ -93,7 +77,7 @@ pub fn SimulatedHandler.restart(edit self) {
 }
 
 // Puts any bytes on the line to the host, such as noise, after the replies that are already due.
-pub fn SimulatedHandler.inject(edit self, bytes: [u8]) { @queue(:bytes(copy bytes), 0s) }
+pub fn SimulatedHandler.inject(edit self, bytes: [u8]) { @queue(:noise(copy bytes)) }
 
 pub SimulatedHandler is Serial {
   fn open(self, _device: Path) -> Serial.open {
@@ -103,50 +87,27 @@ pub SimulatedHandler is Serial {
   fn write(edit self, bytes: [u8]) -> Serial.write {
     if @is_unplugged or sim.should_fail("write") { return :failed("unplugged") }
 
-    @notice_knock()
+    @apply_knock()
     @inbox.push(bytes)
     while @inbox.next() is some(frame) {
       if Request.decode(frame) is some(request) { @answer(request) }
     }
 
+    @take_look()
     :written
   }
 
   fn read(edit self) -> Serial.read {
     if @is_unplugged or sim.should_fail("read") { return :failed("unplugged") }
 
-    @notice_knock()
+    @apply_knock()
+    @take_look()
     wait_ms = @outbox.first().map(output => output.due_ms - Sim.now()) else Int.max_value()
     if wait_ms <= 0 and @outbox.pop_front() is some(output) { return :received(output.bytes()) }
 
     Sim.delay(quiet_ms(wait_ms))
     :received([])
   }
-}
-
-// How long a read stays quiet if the next reply is that far off. It's timed so that a later read
-// begins just as the reply is due, and sees every knock until then.
-fn quiet_ms(wait_ms: Int) -> Int {
-  if wait_ms > longest_read_ms { return min(wait_ms / 2, longest_read_ms) }
-  if wait_ms > between_reads_ms { wait_ms - between_reads_ms } else { wait_ms }
-}
-
-// A test sets `offset` directly, so a knock is found as a change since the last read or write. It
-// moves the replies that aren't yet due. `simulate` may hold up a read, so there it also moves
-// those that fell due meanwhile, or a knock during their lag could be missed.
-fn SimulatedHandler.notice_knock(edit self) {
-  now_ms = Sim.now()
-  if @offset != @noticed_offset {
-    for edit output in @outbox {
-      is_open = output.due_ms > @noticed_ms and (output.due_ms >= now_ms or Sim.is_varied())
-      if is_open and edit output.content is :sighting(sighting) {
-        sighting.position = knocked(sighting.position, @noticed_offset, @offset)
-      }
-    }
-  }
-
-  @noticed_offset = @offset
-  @noticed_ms = now_ms
 }
 
 // The command takes effect at once. Only its last reply is held back by the lag.
@@ -156,24 +117,25 @@ fn SimulatedHandler.answer(edit self, request: Request) {
   waypoints = @waypoints.swap_remove(@commands.size) else []
   @commands.push(command)
   if command != :hello and sequence != @next_sequence {
-    @reply(sequence, :rejected(:out_of_sequence))
+    @queue(reply(sequence, :rejected(:out_of_sequence)))
     return
   }
 
   @next_sequence = sequence +% 1
-  @queue(:sighting(Sighting { sequence, position: @position(), is_acknowledgement: false }), 0s)
+  @queue(reply(sequence, :position(@position())))
   for waypoint in waypoints {
-    @reply(sequence, :position(waypoint))
+    // The test chose this very position, perhaps to the micrometer, so a knock mustn't change it.
+    @queue(reply(sequence, :position(waypoint)), ignores_knocks: true)
     if command is :move_xy(_, _) { @record_travel(waypoint.z) }
   }
 
   @carry_out(command) catch rejection {
-    @reply(sequence, :rejected(rejection))
+    @queue(reply(sequence, :rejected(rejection)))
     return
   }
 
   if not is_dropped {
-    @queue(:sighting(Sighting { sequence, position: @position(), is_acknowledgement: true }), @lag)
+    @queue(reply(sequence, :acknowledged(@position())), delay: @lag)
   }
 }
 
@@ -202,42 +164,82 @@ fn SimulatedHandler.carry_out(edit self, command: Command) fails Rejection {
 fn SimulatedHandler.move(edit self, to: Position) {
   @commanded = to
   @offset = shifted(@offset, @drift)
-
-  // Drift isn't a knock, and doesn't change an earlier command's replies.
-  @noticed_offset = @offset
 }
 
 fn SimulatedHandler.record_travel(edit self, z: Millimeters) {
   @lowest_travel = min(@lowest_travel else z, z)
 }
 
-fn SimulatedHandler.reply(edit self, sequence: u32, message: Message) {
-  @queue(:bytes(copy Reply { sequence, message }.encode()[..]), 0s)
+fn shifted(position: Position, by: Position) -> Position {
+  Position { x: position.x + by.x, y: position.y + by.y, z: position.z + by.z }
 }
 
-// A serial line keeps its bytes in order, so the delay begins once the earlier ones are out.
-fn SimulatedHandler.queue(edit self, take content: Content, delay: Duration) {
-  free_ms = max(Sim.now(), @outbox.last()?.due_ms else 0)
-  @outbox.push_back(Output { due_ms: free_ms + delay.ms(), content })
-}
+// What will reach the host at a time on the simulator's clock.
+data Output { content: Content, due_ms: Int, ignores_knocks: Bool }
+
+// A reply is only encoded as it's read, since a knock may change it until it's due.
+type Content = noise(List<u8>) | reply(Reply)
+
+fn reply(sequence: u32, message: Message) -> Content { :reply(Reply { sequence, message }) }
 
 fn Output.bytes(take self) -> List<u8> {
   match take @content {
-    :bytes(bytes) => bytes
-    :sighting(Sighting { sequence, position, is_acknowledgement }) => {
-      message: Message = if is_acknowledgement {
-        :acknowledged(position)
-      } else {
-        :position(position)
-      }
-
-      copy Reply { sequence, message }.encode()[..]
-    }
+    :noise(bytes) => bytes
+    :reply(reply) => copy reply.encode()[..]
   }
 }
 
-fn shifted(position: Position, by: Position) -> Position {
-  Position { x: position.x + by.x, y: position.y + by.y, z: position.z + by.z }
+// A serial line keeps its bytes in order, so the delay begins once the earlier ones are out.
+fn SimulatedHandler.queue(
+  edit self,
+  take content: Content,
+  delay: Duration = 0s,
+  ignores_knocks: Bool = false,
+) {
+  free_ms = max(Sim.now(), @outbox.last()?.due_ms else 0)
+  @outbox.push_back(Output { content, due_ms: free_ms + delay.ms(), ignores_knocks })
+}
+
+// The simulator takes this long to bring a call to the handler, and as long again to bring its
+// answer back, unless a test says otherwise.
+const one_way_ms = 1
+const between_reads_ms = 2 * one_way_ms
+
+// This is under `Serial.read`'s time limit, so that a quiet read ends by itself. It's only just
+// under, since each read counts toward the number of waits that a test may make.
+const longest_read_ms = 90
+
+// How long a read stays quiet if the next reply is that far off. It's timed so that a later read
+// reaches the handler just as the reply is due.
+fn quiet_ms(wait_ms: Int) -> Int {
+  if wait_ms > longest_read_ms { return min(wait_ms / 2, longest_read_ms) }
+  if wait_ms > between_reads_ms { wait_ms - between_reads_ms } else { wait_ms }
+}
+
+// When the handler last dealt with a read or a write, and the offset that this left.
+data Look { at_ms: Int, offset: Position }
+
+fn SimulatedHandler.take_look(edit self) { @last_look = Look { at_ms: Sim.now(), offset: @offset } }
+
+// This is the whole rule for a knock: it moves the position in each reply that falls due after it.
+//
+// A test sets `offset` directly, so a knock is only found as a change since the last look. Drift
+// never is, since a write takes its look after its commands. The knock came between that look and
+// now, and is taken to have come now. That's exact for a run that's waiting, which has a read here
+// just as each reply is due. But `simulate` may hold that read up, so there the knock is taken to
+// have come just after the look, or one during the lag could be missed.
+fn SimulatedHandler.apply_knock(edit self) {
+  if @offset == @last_look.offset { return }
+
+  earliest_ms = @last_look.at_ms + 1
+  knocked_ms = if Sim.is_varied() { earliest_ms } else { max(earliest_ms, Sim.now()) }
+  for edit output in @outbox {
+    if output.due_ms < knocked_ms or output.ignores_knocks { continue }
+    if edit output.content
+        is :reply(Reply { message: :position(position) | :acknowledged(position), .. }) {
+      position = knocked(position, @last_look.offset, @offset)
+    }
+  }
 }
 
 // Returns where an arm ends up if its offset changes.

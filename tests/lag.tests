@@ -50,7 +50,8 @@ test "a knock after the lag is only noticed by the next command" {
   expect handler.dispense(50) fails Stopped { cause: :off_target(_), .. }
 }
 
-// The command reaches the handler after 1 ms, since the simulator gives each call a little time.
+// The lag begins as the command reaches the handler, which takes 1 ms: the simulated handler's
+// `one_way_ms`. So it ends at 2,001 ms, and a knock at just that moment may fall on either side.
 test "a knock stops the run if it comes before the lag ends, even by a millisecond" {
   knocked_ms = each(1880..2030)
   handler = aspirate_with_knock(at(9, 0, 0), after: 1ms * knocked_ms)
