@@ -44,5 +44,5 @@
 - The demo takes a closed pipe on its output as it does a signal. If a signal comes while it opens the device, it reports a canceled hello. If one comes after the last acknowledgement, there's no report, but it still ends by that signal. Under nohup, it goes on ignoring SIGHUP.
 
 **The simulated handler**
-- It records a transfer, and the lowest travel, where the arm is when the command arrives. A knock during the lag changes only its replies.
+- It records a transfer, and the lowest travel, where the arm is when the command arrives. A knock during the lag changes only its replies, and never a position that a test gave to `report_position`.
 - It notices a knock at the next read or write. If the line is left alone from a knock until after the lag has ended, it can't tell which came first, and takes the knock to be later. In a run that `simulate` has varied, it takes the knock to be earlier.
