@@ -20,7 +20,7 @@ import ./labware
 import ./layout
 import ./link { Link, is_idle }
 import ./protocol { Command }
-import ./refusal { Reason }
+import ./refusal
 import ./report
 import ./wire_format { field_limit }
 import ./worktable { Action, Well, Worktable, follows_on, judges_alike }
